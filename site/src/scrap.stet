@@ -1,0 +1,179 @@
+// One scrap, such as the peelings from Tuesday's soup, and where every milligram of it is now.
+// Only this file can move any of it, so the claim on Scrap holds whatever the rest of the game
+// does.
+import json { Json }
+import ./grid { Column, Span, Spot, columns }
+import ./kinds { Kind, Percent }
+
+// In milligrams. Whole numbers lose nothing to rounding.
+pub type Mass = Int where it >= 0
+
+pub const gram = 1000
+
+// The share of a mouthful that a worm casts as compost, and the share that microbes leave of what
+// they rot. Feeding worms makes far more compost than feeding microbes.
+const cast_percent = 52
+const rot_leaves_percent = 15
+
+// The part of a scrap that's in one pocket. Worms can only eat what has gone soft.
+pub data Portion is Json { firm: Mass = 0, soft: Mass = 0, compost: Mass = 0 }
+
+pub fn Portion.food(self) -> Mass { @firm + @soft }
+
+pub fn Portion.mass(self) -> Mass { @firm + @soft + @compost }
+
+// What some scraps have become.
+pub data Fate { food: Mass = 0, worm: Mass = 0, compost: Mass = 0, gas: Mass = 0, water: Mass = 0 }
+
+pub fn Fate.total(self) -> Mass { @food + @worm + @compost + @gas + @water }
+
+spec fn held_in(portions: Map<Spot, Portion>) -> Int {
+  portions.values().sum(portion => portion.firm + portion.soft)
+    + portions.values().sum(portion => portion.compost)
+}
+
+pub type Scrap {
+  pub readonly kind: Kind,
+  pub readonly meal: Size,
+  pub readonly served: Mass,
+  pub readonly portions: Map<Spot, Portion>,
+  // This is in the bodies of the bin's worms and cocoons.
+  pub readonly worm: Mass = 0,
+  gas: Mass = 0,
+  water: Mass = 0,
+  // These three have left the bin in harvested trays.
+  harvested_food: Mass = 0,
+  harvested_compost: Mass = 0,
+  harvested_worm: Mass = 0,
+}
+  // Every milligram that was served is somewhere, and in only one place.
+  claim @served
+    == held_in(@portions)
+      + @worm
+      + @gas
+      + @water
+      + @harvested_food
+      + @harvested_compost
+      + @harvested_worm
+
+pub Scrap is Json
+
+// Lays a scrap in its meal's layer, with `amounts` of it in the pockets from left to right.
+pub fn Scrap.new(kind: Kind, meal: Size, amounts: [Mass; columns]) -> Scrap {
+  claim result.served == amounts.sum() and result.worm == 0
+  claim result.meal == meal and result.kind == kind
+  claim every spot, _ in result.portions { spot.layer == meal }
+
+  var portions = Map<Spot, Portion>()
+  for column, firm in amounts {
+    invariant held_in(portions) == amounts[..column].sum()
+    invariant every spot, _ in portions { spot.layer == meal and spot.column < column }
+
+    if firm > 0 { portions[Spot { layer: meal, column }] = Portion { firm } }
+  }
+
+  Scrap { kind, meal, served: amounts.sum(), portions }
+}
+
+pub fn Scrap.portion_at(self, spot: Spot) -> Portion { @portions.get(spot) else Portion {} }
+
+pub fn Scrap.fate(self) -> Fate {
+  claim result.total() == @served
+
+  food = @harvested_food + @portions.values().sum(portion => portion.firm + portion.soft)
+  compost = @harvested_compost + @portions.values().sum(portion => portion.compost)
+
+  Fate { food, worm: @worm + @harvested_worm, compost, gas: @gas, water: @water }
+}
+
+fn percent_of(mass: Mass, percent: Percent) -> Mass {
+  claim result <= mass
+
+  mass * percent / 100
+}
+
+// This rounds up, so that the last crumb goes too.
+fn thousandths_of(mass: Mass, thousandths: Size) -> Mass {
+  claim result <= mass
+
+  min(mass, (mass * thousandths).ceil_div(1000))
+}
+
+// Splits what's given off into gas and water. Wetter scraps give more water.
+fn vapor(kind: Kind, mass: Mass) -> (Mass, Mass) {
+  claim result.0 + result.1 == mass
+
+  water = percent_of(percent_of(mass, kind.wetness), 85)
+  (mass - water, water)
+}
+
+// One tick in a pocket: some of what's firm softens, and microbes rot some of what's soft. Both go
+// faster when the pocket is `warmth` degrees above the room.
+pub fn Scrap.decay(edit self, spot: Spot, warmth: Size) {
+  portion = @portions.get(spot) else return
+  softened = thousandths_of(portion.firm, @kind.pace + @kind.pace * warmth / 20)
+  rotted = thousandths_of(portion.soft, 8 + 2 * warmth)
+  left = percent_of(rotted, rot_leaves_percent)
+  (gas, water) = vapor(@kind, rotted - left)
+  @portions[spot] = Portion {
+    firm: portion.firm - softened,
+    soft: portion.soft + softened - rotted,
+    compost: portion.compost + left,
+  }
+
+  @gas += gas
+  @water += water
+}
+
+// A worm eats up to `appetite` at `from`, and casts it at `to`. Returns how much the worm grew,
+// which is at most `room`.
+pub fn Scrap.digest(edit self, from: Spot, to: Spot, appetite: Mass, room: Mass) -> Mass {
+  claim @worm == old @worm + result and result <= room
+
+  source = @portions.get(from) else return 0
+  bite = min(appetite, source.soft)
+  cast = percent_of(bite, cast_percent)
+  growth = min(room, (bite - cast) / 10)
+  (gas, water) = vapor(@kind, bite - cast - growth)
+  @portions[from] = Portion { ..source, soft: source.soft - bite }
+  @portions.get_or_insert(to, Portion {}).compost += cast
+  @worm += growth
+  @gas += gas
+  @water += water
+  growth
+}
+
+// A worm drags up to `load` of old compost from one pocket to another.
+pub fn Scrap.carry(edit self, from: Spot, to: Spot, load: Mass) {
+  source = @portions.get(from) else return
+  moved = min(load, source.compost)
+  @portions[from] = Portion { ..source, compost: source.compost - moved }
+  @portions.get_or_insert(to, Portion {}).compost += moved
+}
+
+// How mass leaves the colony: it's breathed out, or it goes with worms in a harvested tray.
+pub type Exit = breath | harvest
+
+pub fn Scrap.take_from_worms(edit self, mass: Mass, exit: Exit) {
+  require mass <= @worm
+  claim @worm == old @worm - mass
+
+  @worm -= mass
+  match exit {
+    :breath => @gas += mass
+    :harvest => @harvested_worm += mass
+  }
+}
+
+// Takes out whatever is in a tray.
+pub fn Scrap.empty_tray(edit self, tray: Span) {
+  claim every spot: Spot {
+    @portions.has(spot) == (old @portions.has(spot) and not tray.has(spot))
+  }
+
+  for spot in @portions.keys().filter(spot => tray.has(spot)) {
+    portion = @portions.swap_remove(spot) else continue
+    @harvested_food += portion.food()
+    @harvested_compost += portion.compost
+  }
+}
