@@ -15,7 +15,7 @@ pub table Kind | label: Str | pace: Percent | wetness: Percent | heat: Int | aci
   bread    | "Bread"    | 60  | 45  | 16 | 6  | 5  | -5
   coffee   | "Coffee"   | 45  | 60  | 12 | 7  | 8  | -3
   eggshell | "Eggshell" | 20  | 15  | 0  | 0  | 1  | 3
-  paper    | "Paper"    | 22  | 25  | 0  | 0  | 1  | 8
+  paper    | "Paper"    | 22  | 40  | 0  | 0  | 1  | 14
 }
 
 pub Kind is Json

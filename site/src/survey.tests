@@ -1,0 +1,48 @@
+import ./climate { Trouble }
+
+const span = Span { floor: 0, top: 6 }
+const heap = Spot { layer: 5, column: 3 }
+
+// Some grams of one kind in one pocket, three days after they were served.
+fn softened(kind: Kind, grams: Size, spot: Spot = heap) -> Scrap {
+  var amounts: [Mass; columns] = [0; columns]
+  amounts[spot.column] = grams * gram
+  var scrap = Scrap(kind, spot.layer, amounts)
+  for _ in 0..12 { scrap.decay(spot, 0) }
+  scrap
+}
+
+fn troubles(scraps: [Scrap]) -> List<Trouble> { Survey(span, scraps, []).climate(heap).troubles() }
+
+test "a little of anything is safe" { expect troubles([softened(each(Kind.all), 40)]) == [] }
+
+test "too much bread is hot, too much citrus is sour, and too much melon is airless" {
+  expect troubles([softened(:bread, 130)]) == [:hot]
+  expect troubles([softened(:citrus, 100)]) == [:sour]
+  expect troubles([softened(:melon, 120)]) == [:airless]
+}
+
+test "eggshell cures a sour pocket, and paper an airless one" {
+  expect troubles([softened(:citrus, 100), softened(:eggshell, 17)]) == []
+  expect troubles([softened(:melon, 120), softened(:paper, 34)]) == []
+}
+
+test "a heap that's safe alone turns hot on top of another" {
+  below = softened(:bread, 110, spot: Spot { ..heap, layer: 4 })
+  expect troubles([softened(:bread, 110)]) == []
+  expect troubles([softened(:bread, 110), below]) == [:hot]
+}
+
+test "the scent of a meal leads up to it from five layers down" {
+  survey = Survey(span, [softened(:melon, 80)], [])
+  for layer in 0..5 {
+    expect survey.climate(Spot { ..heap, layer }).food
+      < survey.climate(Spot { ..heap, layer: layer + 1 }).food
+  }
+}
+
+test "food appeals less in a crowd" {
+  scraps = [softened(:peelings, 40)]
+  expect Survey(span, scraps, List.filled(9, heap)).climate(heap).food
+    < Survey(span, scraps, []).climate(heap).food
+}
