@@ -27,6 +27,16 @@ pub data Fate { food: Mass = 0, worm: Mass = 0, compost: Mass = 0, gas: Mass = 0
 
 pub fn Fate.total(self) -> Mass { @food + @worm + @compost + @gas + @water }
 
+pub fn Fate.plus(self, other: Fate) -> Fate {
+  Fate {
+    food: @food + other.food,
+    worm: @worm + other.worm,
+    compost: @compost + other.compost,
+    gas: @gas + other.gas,
+    water: @water + other.water,
+  }
+}
+
 spec fn held_in(portions: Map<Spot, Portion>) -> Int {
   portions.values().sum(portion => portion.firm + portion.soft)
     + portions.values().sum(portion => portion.compost)

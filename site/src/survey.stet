@@ -3,6 +3,7 @@
 import ./climate { Climate, neutral_ph, room_temperature }
 import ./grid { Span, Spot, columns }
 import ./kinds { Kind, Percent }
+import ./noise
 import ./scrap { Mass, Portion, Scrap, gram }
 
 const compost_wetness = 70
@@ -20,6 +21,19 @@ pub fn Pocket.mass(self) -> Mass { @morsels.sum(morsel => morsel.portion.mass())
 pub fn Pocket.soft(self) -> Mass { @morsels.sum(morsel => morsel.portion.soft) }
 
 pub fn Pocket.compost(self) -> Mass { @morsels.sum(morsel => morsel.portion.compost) }
+
+// Draws one of the pocket's scraps by lot. It's none if nothing there has any weight.
+pub fn Pocket.pick(self, seed: Int, weight: fn(Morsel) -> Int) -> Size? {
+  total = @morsels.sum(morsel => weight(morsel))
+  if total <= 0 { return none }
+  var ticket = noise.roll(seed, 20, total)
+  for morsel in @morsels {
+    ticket -= weight(morsel)
+    if ticket < 0 { return morsel.scrap }
+  }
+
+  none
+}
 
 // What a pocket's contents give off, each in the units of Kind's column, times grams.
 data Output { heat: Int = 0, acid: Int = 0, lure: Int = 0, loft: Int = 0, wetness: Int = 0 }

@@ -1,0 +1,175 @@
+// The whole bin: its meals, its scraps and its residents, and what happens to them as time passes.
+import json { Json }
+import ./choice
+import ./climate { room_temperature }
+import ./dinner { Dinner, bedding, handful }
+import ./grid { Column, Span, Spot, columns, most_layers, steps_between }
+import ./noise
+import ./resident { Resident, cocoon_mass, full_grown }
+import ./scrap { Exit, Fate, Mass, Scrap }
+import ./survey { Survey }
+
+pub const ticks_per_day = 4
+pub const days_to_hatch = 16
+
+// Worms lay less and less as the colony nears this size.
+const crowded = 140
+
+// How much old compost clings to a worm as it changes layers, in milligrams.
+const load = 120
+
+pub data Meal is Json { name: Text, day: Size }
+
+pub type Refusal = empty_caddy | already_fed | full
+
+pub type Bin {
+  pub readonly ticks: Size = 0,
+  // Every meal ever served, oldest first. Those before `floor` have been harvested.
+  pub readonly meals: List<Meal>,
+  pub readonly floor: Size = 0,
+  pub readonly scraps: List<Scrap>,
+  pub readonly residents: List<Resident>,
+  next_id: Int,
+}
+  claim @floor < @meals.size <= @floor + most_layers
+  claim every resident in @residents { @floor <= resident.spot.layer < @meals.size }
+  // What the scraps' books put down as worm is just what the worms and cocoons weigh.
+  claim @residents.sum(resident => resident.mass) == @scraps.sum(scrap => scrap.worm)
+
+pub Bin is Json
+
+// The founders hatch into the first meal too small to weigh, so all of a worm comes from scraps.
+pub fn Bin.new(first: Dinner, founders: Size) -> Bin {
+  residents = List.filled_by(founders, id => Resident {
+    id,
+    spot: Spot { layer: 0, column: id % columns },
+    mass: 0,
+    stage: :worm,
+  })
+
+  Bin {
+    meals: [Meal { name: first.name, day: 0 }],
+    scraps: first.scraps(0, 3),
+    residents,
+    next_id: founders,
+  }
+}
+
+pub fn Bin.day(self) -> Size { @ticks / ticks_per_day }
+
+pub fn Bin.span(self) -> Span { Span { floor: @floor, top: @meals.size } }
+
+pub fn Bin.survey(self) -> Survey {
+  Survey(@span(), @scraps, @residents.filter(resident => resident.is_worm()).map(worm => worm.spot))
+}
+
+// Why this dinner can't be served now, if it can't.
+pub fn Bin.refusal(self, dinner: Dinner) -> Refusal? {
+  if @meals.size == @floor + most_layers { return :full }
+  if @meals[@meals.size - 1].day == @day() { return :already_fed }
+  if dinner.caddy.is_empty() { return :empty_caddy }
+  none
+}
+
+// Adds a layer, with the dinner's scraps heaped over the column `middle`.
+pub fn Bin.serve(edit self, dinner: Dinner, middle: Column) {
+  claim fails == (old @refusal(dinner) is not none)
+  claim if fails { identical(self, old self) }
+  claim if succeeds {
+    served_in(@scraps) == old served_in(@scraps) + bedding + dinner.caddy.size * handful
+  }
+
+  if @refusal(dinner) is some(refusal) { fail refusal }
+  meal = Meal { name: dinner.name, day: @day() }
+  @scraps.append(dinner.scraps(@meals.size, middle))
+  @meals.push(meal)
+}
+
+spec fn served_in(scraps: [Scrap]) -> Int { scraps.sum(scrap => scrap.served) }
+
+// A quarter of a day. Everyone goes by the climate as it was when the tick began.
+pub fn Bin.tick(edit self) {
+  survey = @survey()
+  decay(edit @scraps, survey)
+  for index in 0..@residents.size {
+    match @residents[index].stage {
+      :cocoon(due) => if @ticks >= due { @residents[index].stage = :worm }
+      :worm => @live(index, survey)
+    }
+  }
+
+  @ticks += 1
+}
+
+fn decay(edit scraps: List<Scrap>, survey: Survey) {
+  for spot in survey.span.spots() {
+    warmth = max(0, survey.climate(spot).temperature - room_temperature)
+    for morsel in survey.pocket(spot).morsels {
+      if morsel.portion.food() > 0 { scraps[morsel.scrap].decay(spot, warmth) }
+    }
+  }
+}
+
+// One worm's tick. It eats where it is and casts where it goes, which is what mixes the layers.
+fn Bin.live(edit self, index: Size, survey: Survey) {
+  worm = copy @residents[index]
+  seed = noise.mix(@ticks, worm.id)
+  (here, pocket) = (worm.spot, survey.pocket(worm.spot))
+  is_safe = survey.climate(here).is_safe()
+
+  // A worm that's in no danger rests half the time.
+  is_resting = is_safe and noise.roll(seed, 10, 2) == 0
+  next = if is_resting { here } else { choice.choose(survey, here, seed) }
+
+  var growth = 0
+  if is_safe and pocket.pick(seed, morsel => morsel.portion.soft * morsel.kind.lure) is some(meal) {
+    growth = @scraps[meal].digest(here, next, worm.appetite(), max(0, full_grown - worm.mass))
+  }
+
+  if next.layer != here.layer
+      and pocket.pick(seed + 1, morsel => morsel.portion.compost) is some(older) {
+    @scraps[older].carry(here, next, load)
+  }
+
+  @residents[index] = Resident { ..worm, spot: next, mass: worm.mass + growth - worm.breath() }
+  take_from_worms(edit @scraps, worm.breath(), :breath)
+
+  is_thriving = is_safe and worm.is_adult() and pocket.soft() >= 2 * worm.appetite()
+  if is_thriving and noise.roll(seed, 11, 70 * crowded) < crowded - @residents.size {
+    @lay(index, here)
+  }
+}
+
+fn Bin.lay(edit self, parent: Size, spot: Spot) {
+  require @span().has(spot)
+
+  @residents[parent].mass -= cocoon_mass
+  due = @ticks + days_to_hatch * ticks_per_day
+  @residents.push(Resident { id: @next_id, spot, mass: cocoon_mass, stage: :cocoon(due) })
+  @next_id += 1
+}
+
+// The colony's bodies are one pool, which gives up its oldest meals first.
+fn take_from_worms(edit scraps: List<Scrap>, mass: Mass, exit: Exit) {
+  require mass <= scraps.sum(scrap => scrap.worm)
+  claim scraps.sum(scrap => scrap.worm) == old scraps.sum(scrap => scrap.worm) - mass
+
+  var left = mass
+  for edit scrap in scraps {
+    taken = min(left, scrap.worm)
+    if taken > 0 { scrap.take_from_worms(taken, exit) }
+    left -= taken
+  }
+}
+
+// What has become of one meal's scraps, in the bin or out of it.
+pub fn Bin.fate_of(self, meal: Size) -> Fate {
+  claim result.total() == @scraps.sum(scrap => if scrap.meal == meal { scrap.served } else { 0 })
+
+  var fate = Fate {}
+  for scrap in @scraps {
+    if scrap.meal == meal { fate = fate.plus(scrap.fate()) }
+  }
+
+  fate
+}
