@@ -3,7 +3,8 @@ import json { Json }
 import ./choice
 import ./climate { room_temperature }
 import ./dinner { Dinner, bedding, handful }
-import ./grid { Column, Span, Spot, columns, most_layers, steps_between }
+import ./grid { Column, Span, Spot, columns, layers_per_tray, most_layers, steps_between }
+import ./harvest { Harvest }
 import ./noise
 import ./resident { Resident, cocoon_mass, full_grown }
 import ./scrap { Exit, Fate, Mass, Scrap }
@@ -112,6 +113,8 @@ fn decay(edit scraps: List<Scrap>, survey: Survey) {
 
 // One worm's tick. It eats where it is and casts where it goes, which is what mixes the layers.
 fn Bin.live(edit self, index: Size, survey: Survey) {
+  require survey.span == @span()
+
   worm = copy @residents[index]
   seed = noise.mix(@ticks, worm.id)
   (here, pocket) = (worm.spot, survey.pocket(worm.spot))
@@ -160,6 +163,34 @@ fn take_from_worms(edit scraps: List<Scrap>, mass: Mass, exit: Exit) {
     if taken > 0 { scrap.take_from_worms(taken, exit) }
     left -= taken
   }
+}
+
+// What a harvest would bring out right now.
+pub fn Bin.bottom_tray(self) -> Harvest {
+  Harvest(@day(), @span().bottom_tray(), @meals.size, @scraps, @residents)
+}
+
+// The worms need somewhere to live, so the only tray in use can't be taken.
+pub fn Bin.can_harvest(self) -> Bool { @meals.size > @floor + layers_per_tray }
+
+// Takes out the bottom tray, with anyone who's still in it.
+pub fn Bin.harvest(edit self) -> Harvest {
+  require @can_harvest()
+  spec tray = old @span().bottom_tray()
+  claim result == old @bottom_tray()
+
+  // Nobody goes missing without being counted, and nobody upstairs is disturbed.
+  claim result.worms + result.cocoons == old @residents.size - @residents.size
+  claim @residents == (old @residents).filter(resident => not tray.has(resident.spot))
+
+  report = @bottom_tray()
+  lowest = @span().bottom_tray()
+  for edit scrap in @scraps { scrap.empty_tray(lowest) }
+  evicted = @residents.sum(resident => if lowest.has(resident.spot) { resident.mass } else { 0 })
+  take_from_worms(edit @scraps, evicted, :harvest)
+  @residents = @residents.filter(resident => not lowest.has(resident.spot))
+  @floor += layers_per_tray
+  report
 }
 
 // What has become of one meal's scraps, in the bin or out of it.

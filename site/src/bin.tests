@@ -64,3 +64,44 @@ test "worms get out of a pocket that has turned bad" {
   heap = Spot { layer: 1, column: 3 }
   expect bin.survey().climate(heap).has(:sour) and bin.survey().pocket(heap).worms == 0
 }
+
+test "a harvest takes the lowest four layers, and leaves the rest as they were" {
+  var bin = Bin(soup, 30)
+  for _ in 0..4 {
+    expect not bin.can_harvest()
+    pass_days(edit bin, 3)
+    bin.serve(soup, 3)
+  }
+
+  pass_days(edit bin, 2)
+  upstairs = worms_in_layer(bin, 4)
+  downstairs = [0, 1, 2, 3].sum(layer => worms_in_layer(bin, layer))
+  fates = List.filled_by(5, meal => bin.fate_of(meal))
+  expect upstairs > 0 and downstairs > 0
+
+  expect bin.harvest().worms == downstairs
+  expect bin.span() == Span { floor: 4, top: 5 } and worms_in_layer(bin, 4) == upstairs
+  expect List.filled_by(5, meal => bin.fate_of(meal)) == fates
+}
+
+// A player's turn: a dinner, a wait, and perhaps a harvest.
+data Turn { caddy: List<Kind>, middle: Column, ticks: u8, harvests: Bool }
+
+test "whatever is served, the pockets and the jars hold what the books say" (turns: List<Turn>) {
+  var bin = Bin(soup, 8), jarred = 0, served = 298_000
+  for turn in turns[..min(turns.size, 14)] {
+    for _ in 0..4 + turn.ticks % 4 { bin.tick() }
+    dinner = Dinner { name: "Dinner", caddy: turn.caddy }
+    if bin.refusal(dinner) is none {
+      bin.serve(dinner, turn.middle)
+      served += 48_000 + 50_000 * turn.caddy.size
+    }
+
+    if turn.harvests and bin.can_harvest() { jarred += bin.harvest().compost() }
+  }
+
+  fates = List.filled_by(bin.meals.size, meal => bin.fate_of(meal))
+  expect fates.sum(fate => fate.total()) == served
+  expect fates.sum(fate => fate.compost)
+    == jarred + bin.survey().pockets.sum(pocket => pocket.compost())
+}

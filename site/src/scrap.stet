@@ -87,6 +87,14 @@ pub fn Scrap.new(kind: Kind, meal: Size, amounts: [Mass; columns]) -> Scrap {
 
 pub fn Scrap.portion_at(self, spot: Spot) -> Portion { @portions.get(spot) else Portion {} }
 
+pub fn Scrap.food_in(self, tray: Span) -> Mass {
+  @portions.keys().sum(spot => if tray.has(spot) { @portion_at(spot).food() } else { 0 })
+}
+
+pub fn Scrap.compost_in(self, tray: Span) -> Mass {
+  @portions.keys().sum(spot => if tray.has(spot) { @portion_at(spot).compost } else { 0 })
+}
+
 pub fn Scrap.fate(self) -> Fate {
   claim result.total() == @served
 
