@@ -11,7 +11,7 @@ import ./scrap { Exit, Fate, Mass, Scrap }
 import ./survey { Survey }
 
 pub const ticks_per_day = 4
-pub const days_to_hatch = 16
+pub const days_to_hatch = 12
 
 // Worms lay less and less as the colony nears this size.
 const crowded = 140
@@ -125,7 +125,8 @@ fn Bin.live(edit self, index: Size, survey: Survey) {
   next = if is_resting { here } else { choice.choose(survey, here, seed) }
 
   var growth = 0
-  if is_safe and pocket.pick(seed, morsel => morsel.portion.soft * morsel.kind.lure) is some(meal) {
+  if is_safe
+      and pocket.pick(seed, morsel => morsel.portion.soft * (2 + morsel.kind.lure)) is some(meal) {
     growth = @scraps[meal].digest(here, next, worm.appetite(), max(0, full_grown - worm.mass))
   }
 

@@ -43,11 +43,11 @@ test "worms make much more compost than rot does" {
   expect wormy.fate_of(0).compost > 3 * bare.fate_of(0).compost
 }
 
-test "a cocoon stays where it was laid, and hatches sixteen days later" {
+test "a cocoon stays where it was laid, and hatches twelve days later" {
   var bin = Bin(Dinner { name: "Stew", caddy: List.filled(12, Kind.peelings) }, 30)
   while bin.residents.size == 30 and bin.day() < 30 { bin.tick() }
   laid = copy bin.residents[30]
-  for _ in 1..16 * ticks_per_day {
+  for _ in 1..12 * ticks_per_day {
     bin.tick()
     expect bin.residents[30] == laid
   }

@@ -5,7 +5,7 @@ import ./noise
 import ./survey { Survey }
 
 // Worms aren't perfect judges. One may misjudge a pocket by up to this much comfort, out of 1000.
-const whim = 50
+const whim = 40
 
 // The pocket that a worm at `here` likes best, out of its own and the ones next to it.
 pub fn choose(survey: Survey, here: Spot, seed: Int) -> Spot {

@@ -8,14 +8,14 @@ pub type Percent = Int where 0 <= it <= 100
 // the air, and a scrap with less than none packs it shut.
 pub table Kind | label: Str | pace: Percent | wetness: Percent | heat: Int | acid: Int | lure: Int
     | loft: Int {
-  peelings | "Peelings" | 36  | 70  | 4  | 2  | 5  | 1
-  greens   | "Greens"   | 75  | 85  | 7  | 1  | 6  | -2
-  melon    | "Melon"    | 100 | 100 | 2  | 4  | 12 | -9
-  citrus   | "Citrus"   | 28  | 75  | 2  | 30 | 1  | 0
+  peelings | "Peelings" | 48  | 70  | 4  | 2  | 4  | 1
+  greens   | "Greens"   | 75  | 85  | 6  | 1  | 6  | -2
+  melon    | "Melon"    | 100 | 100 | 2  | 4  | 20 | -11
+  citrus   | "Citrus"   | 36  | 75  | 2  | 30 | 0  | 0
   bread    | "Bread"    | 60  | 45  | 16 | 6  | 5  | -5
-  coffee   | "Coffee"   | 45  | 60  | 12 | 7  | 8  | -3
-  eggshell | "Eggshell" | 20  | 15  | 0  | 0  | 1  | 3
-  paper    | "Paper"    | 22  | 40  | 0  | 0  | 1  | 14
+  coffee   | "Coffee"   | 55  | 60  | 12 | 7  | 9  | -3
+  eggshell | "Eggshell" | 26  | 15  | 0  | 0  | 0  | 3
+  paper    | "Paper"    | 30  | 40  | 0  | 0  | 0  | 14
 }
 
 pub Kind is Json

@@ -17,7 +17,7 @@ test "a scrap starts out firm, in the pockets where it was laid" {
 
 test "melon softens before peelings, and peelings before paper" {
   expect [Kind.melon, :peelings, :paper].map(kind => aged(kind, 1).portion_at(here).soft)
-    == [10_000, 3600, 2200]
+    == [10_000, 4800, 3000]
 }
 
 test "warmth softens a scrap sooner, and wastes more of it as gas" {

@@ -81,13 +81,15 @@ pub fn Survey.new(span: Span, scraps: [Scrap], worms: [Spot]) -> Survey {
     index = span.index_of(spot)
     (pocket, output) = (pockets[index], outputs[index])
     depth = span.top - 1 - spot.layer
-    heat_nearby = span.neighbors(spot).sum(other => outputs[span.index_of(other)].heat)
+    nearby = span.neighbors(spot).map(other => outputs[span.index_of(other)])
+    heat_nearby = nearby.sum(other => other.heat)
+    wetness = (2 * output.wetness + nearby.sum(other => other.wetness)) / (2 + nearby.size)
     acid_above = if depth > 0 { max(0, outputs[index + columns].acid) } else { 0 }
     Climate {
-      moisture: percent(output.wetness + depth),
-      air: percent(88 - depth - pocket.soft() / (4 * gram) + output.loft / 15),
+      moisture: percent(wetness + depth),
+      air: percent(88 - depth - pocket.soft() / (4 * gram) + output.loft / 11),
       food: appeal(output.lure, pocket.worms, scents[index]),
-      temperature: room_temperature + (output.heat + heat_nearby / 3) / 90,
+      temperature: room_temperature + (output.heat + heat_nearby / 3) / 75,
       ph: max(30, neutral_ph - max(0, output.acid + acid_above / 4) / 40),
     }
   })
@@ -116,7 +118,7 @@ fn trace_scents(span: Span, outputs: [Output]) -> List<F64> {
     for column in 0..columns {
       seepage = [max(0, column - 1), column, column, min(columns - 1, column + 1)].sum(source => {
         above = span.index_of(Spot { layer: layer + 1, column: source })
-        F64(outputs[above].lure) * 0.2 + scents[above] * 0.68
+        F64(outputs[above].lure) * 0.3 + scents[above] * 0.68
       })
 
       scents[span.index_of(Spot { layer, column })] = seepage / 4.0
@@ -129,7 +131,7 @@ fn trace_scents(span: Span, outputs: [Output]) -> List<F64> {
 // Food counts for less when many mouths share it, and the first taste counts for most.
 fn appeal(lure: Int, worms: Int, scent: F64) -> Percent {
   strength = F64(lure) * 3.0 / F64(3 + worms) + scent
-  (100.0 * strength / (strength + 40.0)).to_int_clamped(0, 100)
+  (18.0 * (1.0 + strength / 1.5).ln()).to_int_clamped(0, 100)
 }
 
 fn percent(value: Int) -> Percent { value.clamp(0, 100) }

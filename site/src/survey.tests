@@ -19,18 +19,18 @@ test "a little of anything is safe" { expect troubles([softened(each(Kind.all), 
 test "too much bread is hot, too much citrus is sour, and too much melon is airless" {
   expect troubles([softened(:bread, 130)]) == [:hot]
   expect troubles([softened(:citrus, 100)]) == [:sour]
-  expect troubles([softened(:melon, 120)]) == [:airless]
+  expect troubles([softened(:melon, 100)]) == [:airless]
 }
 
 test "eggshell cures a sour pocket, and paper an airless one" {
   expect troubles([softened(:citrus, 100), softened(:eggshell, 17)]) == []
-  expect troubles([softened(:melon, 120), softened(:paper, 34)]) == []
+  expect troubles([softened(:melon, 100), softened(:paper, 34)]) == []
 }
 
 test "a heap that's safe alone turns hot on top of another" {
-  below = softened(:bread, 110, spot: Spot { ..heap, layer: 4 })
-  expect troubles([softened(:bread, 110)]) == []
-  expect troubles([softened(:bread, 110), below]) == [:hot]
+  below = softened(:bread, 90, spot: Spot { ..heap, layer: 4 })
+  expect troubles([softened(:bread, 90)]) == []
+  expect troubles([softened(:bread, 90), below]) == [:hot]
 }
 
 test "the scent of a meal leads up to it from five layers down" {

@@ -1,0 +1,58 @@
+// The household's usual dinners, and the bin as the player finds it.
+import ./bin { Bin, ticks_per_day }
+import ./dinner { Dinner }
+import ./grid { Column }
+import ./kinds { Kind }
+
+fn dinner(name: Str, scraps: [(Size, Kind)]) -> Dinner {
+  Dinner { name, caddy: scraps.flat_map(((handfuls, kind)) => List.filled(handfuls, kind)) }
+}
+
+const soup = dinner("Leek and potato soup", [(5, :peelings), (2, :greens)])
+const picnic = dinner("Melon picnic", [(4, :melon), (1, :paper)])
+const roast = dinner("Sunday roast", [(7, :peelings), (3, :greens), (1, :bread), (1, :coffee)])
+const omelette = dinner("Spinach omelette", [(3, :greens), (2, :eggshell), (1, :coffee)])
+const brunch = dinner("Breakfast for dinner", [(4, :coffee), (3, :bread), (1, :eggshell)])
+const stir_fry = dinner("Stir-fry", [(4, :greens), (3, :peelings), (1, :paper)])
+const lemon_tart = dinner("Fish and lemon tart", [(5, :citrus), (3, :peelings), (1, :paper)])
+const fruit_salad = dinner("Birthday fruit salad", [(8, :melon), (1, :citrus)])
+const pizza = dinner("Pizza night", [(3, :bread), (3, :paper), (1, :greens)])
+
+pub const dinners: List<Dinner> = [
+  roast,
+  soup,
+  picnic,
+  stir_fry,
+  omelette,
+  pizza,
+  brunch,
+  lemon_tart,
+  fruit_salad,
+]
+
+const founders = 48
+
+// Each of the last keeper's meals, with where it went and how many days passed before the next.
+const history: List<(Dinner, Column, Int)> = [
+  (omelette, 5, 5),
+  (stir_fry, 2, 4),
+  (roast, 5, 6),
+  (pizza, 1, 5),
+  (soup, 5, 3),
+]
+
+// The first screen is a bin with a past. That past is played out by the same rules as the rest.
+pub fn opening() -> Bin {
+  var bin = Bin(soup, founders)
+  pass_days(edit bin, 6)
+  for (meal, middle, days) in history {
+    bin.serve(meal, middle) catch _ { panic("the opening serves one dinner a night") }
+    pass_days(edit bin, days)
+  }
+
+  bin
+}
+
+fn pass_days(edit bin: Bin, days: Int) {
+  for _ in 0..days * ticks_per_day { bin.tick() }
+}
