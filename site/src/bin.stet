@@ -34,6 +34,11 @@ pub type Bin {
 }
   claim @floor < @meals.size <= @floor + most_layers
   claim every resident in @residents { @floor <= resident.spot.layer < @meals.size }
+  // No scrap is stranded in a pocket that isn't in the bin, where it could be neither seen nor
+  // eaten.
+  claim every scrap in @scraps {
+    every spot, _ in scrap.portions { @floor <= spot.layer < @meals.size }
+  }
   // What the scraps' books put down as worm is just what the worms and cocoons weigh.
   claim @residents.sum(resident => resident.mass) == @scraps.sum(scrap => scrap.worm)
 
@@ -90,9 +95,22 @@ spec fn served_in(scraps: [Scrap]) -> Int { scraps.sum(scrap => scrap.served) }
 
 // A quarter of a day. Everyone goes by the climate as it was when the tick began.
 pub fn Bin.tick(edit self) {
+  // Time takes no scrap off the books, and nobody vanishes or jumps.
+  claim served_in(@scraps) == old served_in(@scraps)
+  claim @residents.size >= old @residents.size
+  claim every index, before in old @residents {
+    @residents[index].id == before.id and steps_between(before.spot, @residents[index].spot) <= 1
+  }
+
   survey = @survey()
   decay(edit @scraps, survey)
   for index in 0..@residents.size {
+    invariant @residents.size >= old @residents.size
+    invariant every other, before in old @residents {
+      spec steps = steps_between(before.spot, @residents[other].spot)
+      @residents[other].id == before.id and steps <= if other < index { 1 } else { 0 }
+    }
+
     match @residents[index].stage {
       :cocoon(due) => if @ticks >= due { @residents[index].stage = :worm }
       :worm => @live(index, survey)
@@ -103,6 +121,11 @@ pub fn Bin.tick(edit self) {
 }
 
 fn decay(edit scraps: List<Scrap>, survey: Survey) {
+  claim scraps.size == old scraps.size
+  claim every index, scrap in scraps {
+    every spot, _ in scrap.portions { (old scraps)[index].portions.has(spot) }
+  }
+
   for spot in survey.span.spots() {
     warmth = max(0, survey.climate(spot).temperature - room_temperature)
     for morsel in survey.pocket(spot).morsels {
@@ -156,12 +179,17 @@ fn Bin.lay(edit self, parent: Size, spot: Spot) {
 // The colony's bodies are one pool, which gives up its oldest meals first.
 fn take_from_worms(edit scraps: List<Scrap>, mass: Mass, exit: Exit) {
   require mass <= scraps.sum(scrap => scrap.worm)
+  claim served_in(scraps) == old served_in(scraps)
   claim scraps.sum(scrap => scrap.worm) == old scraps.sum(scrap => scrap.worm) - mass
 
   var left = mass
-  for edit scrap in scraps {
-    taken = min(left, scrap.worm)
-    if taken > 0 { scrap.take_from_worms(taken, exit) }
+  for index in 0..scraps.size {
+    invariant scraps.size == old scraps.size
+      and 0 <= left <= scraps[index..].sum(scrap => scrap.worm)
+    invariant scraps.sum(scrap => scrap.worm) - left == old scraps.sum(scrap => scrap.worm) - mass
+
+    taken = min(left, scraps[index].worm)
+    if taken > 0 { scraps[index].take_from_worms(taken, exit) }
     left -= taken
   }
 }
@@ -177,6 +205,7 @@ pub fn Bin.can_harvest(self) -> Bool { @meals.size > @floor + layers_per_tray }
 // Takes out the bottom tray, with anyone who's still in it.
 pub fn Bin.harvest(edit self) -> Harvest {
   require @can_harvest()
+  claim served_in(@scraps) == old served_in(@scraps)
   spec tray = old @span().bottom_tray()
   claim result == old @bottom_tray()
 

@@ -25,6 +25,7 @@ pub fn choose(survey: Survey, here: Spot, seed: Int) -> Spot {
   var best = here, best_score = judge(survey.climate(here), seed, 0)
   neighbors = survey.span.neighbors(here)
   for index, other in neighbors {
+    invariant best_score <= survey.climate(best).comfort() + whim
     invariant every seen in neighbors[..index] { survey.climate(seen).comfort() <= best_score }
 
     score = judge(survey.climate(other), seed, index + 1)

@@ -46,7 +46,10 @@ pub fn Dinner.scraps(self, meal: Size, middle: Column) -> List<Scrap> {
   }
 
   var scraps: List<Scrap> = [Scrap(:paper, meal, [bedding_per_pocket; columns])]
-  for kind in Kind.all {
+  for index, kind in Kind.all {
+    invariant scraps.sum(scrap => scrap.served)
+      == bedding + @caddy.count(item => Int(item) < index) * handful
+
     if @handfuls(kind) > 0 {
       scraps.push(Scrap(kind, meal, heap(@handfuls(kind) * handful, middle)))
     }

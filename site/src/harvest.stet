@@ -67,6 +67,12 @@ pub fn Harvest.new(
 
   var shares = List<Share>()
   for meal in 0..meals {
+    invariant every share in shares { share.meal < meal }
+    invariant every done in 0..meal {
+      shares.count(share => share.meal == done)
+        == if compost_from(done, scraps, tray) > 0 { 1 } else { 0 }
+    }
+
     compost = scraps.sum(scrap => if scrap.meal == meal { scrap.compost_in(tray) } else { 0 })
     if compost > 0 { shares.push(Share { meal, compost }) }
   }
