@@ -8,14 +8,14 @@ fn dinner(name: Str, scraps: [(Size, Kind)]) -> Dinner {
   Dinner { name, caddy: scraps.flat_map(((handfuls, kind)) => List.filled(handfuls, kind)) }
 }
 
-const soup = dinner("Leek and potato soup", [(5, :peelings), (2, :greens)])
+const soup = dinner("Potato soup", [(5, :peelings), (2, :greens)])
 const picnic = dinner("Melon picnic", [(4, :melon), (1, :paper)])
 const roast = dinner("Sunday roast", [(7, :peelings), (3, :greens), (1, :bread), (1, :coffee)])
-const omelette = dinner("Spinach omelette", [(3, :greens), (2, :eggshell), (1, :coffee)])
-const brunch = dinner("Breakfast for dinner", [(4, :coffee), (3, :bread), (1, :eggshell)])
+const omelette = dinner("Green omelette", [(3, :greens), (2, :eggshell), (1, :coffee)])
+const brunch = dinner("Late breakfast", [(4, :coffee), (3, :bread), (1, :eggshell)])
 const stir_fry = dinner("Stir-fry", [(4, :greens), (3, :peelings), (1, :paper)])
-const lemon_tart = dinner("Fish and lemon tart", [(5, :citrus), (3, :peelings), (1, :paper)])
-const fruit_salad = dinner("Birthday fruit salad", [(8, :melon), (1, :citrus)])
+const lemon_tart = dinner("Lemon tart", [(5, :citrus), (3, :peelings), (1, :paper)])
+const fruit_salad = dinner("Party fruit salad", [(8, :melon), (1, :citrus)])
 const pizza = dinner("Pizza night", [(3, :bread), (3, :paper), (1, :greens)])
 
 pub const dinners: List<Dinner> = [

@@ -1,0 +1,28 @@
+import ../dinner
+import ../menu
+
+test "a point in a pocket is found to be in that pocket" {
+  survey = menu.opening().survey()
+  strata = Strata(survey)
+  for spot in survey.span.spots() {
+    expect strata.spot_at(strata.point(spot, across: 0.05, up: 0.95)) == spot
+    expect strata.spot_at(strata.point(spot, across: 0.95, up: 0.05)) == spot
+  }
+}
+
+test "the air, the rails and the wall are in no pocket" {
+  strata = Strata(menu.opening().survey())
+  expect strata.spot_at(Point { x: 200.0, y: 20.0 }) is none
+  expect strata.spot_at(Point { x: 200.0, y: strata.trays[0].top - rail / 2.0 }) is none
+  expect strata.spot_at(Point { x: glass_right + 1.0, y: 600.0 }) is none
+}
+
+test "the largest heaps stay inside their trays" {
+  var bin = menu.opening()
+  while bin.refusal(menu.dinners[0]) is none {
+    bin.serve(dinner.Dinner { name: "Feast", caddy: List.filled(16, :peelings) }, 0)
+    for _ in 0..4 { bin.tick() }
+    strata = Strata(bin.survey())
+    expect strata.surface().ys.all(y => y > strata.trays[strata.trays.size - 1].top)
+  }
+}

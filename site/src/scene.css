@@ -1,0 +1,56 @@
+.scene {
+  position: relative;
+  container-type: inline-size;
+  aspect-ratio: 660 / 760;
+}
+
+canvas {
+  position: absolute;
+  inset: 0;
+  width: 100%;
+  height: 100%;
+}
+
+.tag {
+  position: absolute;
+  left: 82%;
+  display: block;
+  width: 18%;
+  min-height: 0;
+  padding: 0.4cqw 0.6cqw 0.5cqw 1.2cqw;
+  translate: 0 -50%;
+  border-left: 0.8cqw solid hsl(var(--hue) 55% 62%);
+  border-radius: 0.3cqw 1cqw 1cqw 0.3cqw;
+  background: var(--paper);
+  color: var(--ink);
+  font-size: max(10px, 1.85cqw);
+  line-height: 1.2;
+  text-align: left;
+  box-shadow: 0 2px 5px #0005;
+  transition: top 0.6s, translate 0.15s;
+}
+
+.tag:hover,
+.tag[aria-pressed="true"] {
+  translate: 0.6cqw -50%;
+  background: hsl(var(--hue) 70% 86%);
+}
+
+.tag span {
+  display: block;
+  overflow: hidden;
+  text-overflow: ellipsis;
+  white-space: nowrap;
+}
+
+/* A small picture has room for only the dates. The names are still read out. */
+@container (width < 470px) {
+  .tag {
+    padding-block: 3px;
+    font-size: 11px;
+  }
+
+  .tag span {
+    height: 0;
+  }
+}

@@ -1,0 +1,18 @@
+// How dates and weights are written.
+import time
+import ./scrap { Mass, gram }
+
+const months = ["Jan", "Feb", "Mar", "Apr", "May", "Jun", "Jul", "Aug", "Sep", "Oct", "Nov", "Dec"]
+const first_day = time.Date { year: 2027, month: 2, day: 1 }
+
+// The date of one of the bin's days, such as "2 Mar".
+pub fn date(day: Size) -> Text {
+  found = first_day.plus_days(day) else return "Day {day}"
+  "{found.day} {months[found.month - 1]}"
+}
+
+// A weight to the nearest gram, such as "1,250 g".
+pub fn grams(mass: Mass) -> Text { "{((mass + gram / 2) / gram).with_commas()} g" }
+
+expect [0, 27, 28, 334].map(day => date(day)) == ["1 Feb", "28 Feb", "1 Mar", "1 Jan"]
+expect [0, 1499, 1_249_500].map(mass => grams(mass)) == ["0 g", "1 g", "1,250 g"]
