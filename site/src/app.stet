@@ -1,4 +1,5 @@
 // The page: a kitchen on the left, the bin in the middle, and what's going on in it on the right.
+import ./calendar { Calendar }
 import ./scene { Scene }
 
 view Page() {
@@ -8,6 +9,7 @@ view Page() {
         <h1>"The Worms Move Upstairs"</h1>
         <p>"Feed the top of the bin to coax everyone out of the bottom tray. Then harvest it."</p>
       </hgroup>
+      <Calendar/>
     </header>
     <main>
       <div class="bench">

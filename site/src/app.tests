@@ -1,4 +1,4 @@
-import test_tabs { css, open_tab }
+import test_tabs { css, open_tab, wait }
 
 with test_tabs
 
@@ -12,4 +12,25 @@ test "each layer has a tag with its date and its dinner, newest on top" {
     "7 Feb Green omelette",
     "1 Feb Potato soup",
   ]
+}
+
+test "time stands still until it's asked to pass, and waits add up" {
+  tab = open_tab("/")
+  tab.set_frame_rate(4)
+  wait(3s)
+  expect tab.texts(css(".today")) == ["2 Mar morning"] and tab.is_disabled("Pause")
+  tab.click("Wait a day")
+  tab.click("Wait a day")
+  wait(5s)
+  expect tab.texts(css(".today")) == ["4 Mar morning"] and tab.is_disabled("Pause")
+}
+
+test "Pause cuts a week short" {
+  tab = open_tab("/")
+  tab.set_frame_rate(4)
+  tab.click("Wait a week")
+  wait(1900ms)
+  tab.click("Pause")
+  wait(3s)
+  expect tab.texts(css(".today")) == ["3 Mar evening"]
 }

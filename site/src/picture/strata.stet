@@ -123,6 +123,19 @@ pub fn Strata.spot_at(self, point: Point) -> Spot? {
   Spot { layer: band.layer, column: column_at(point.x) }
 }
 
+// How far these strata have yet to move to reach a `goal`.
+pub fn Strata.distance_to(self, goal: Strata) -> F64 {
+  if @bands.map(band => band.layer) != goal.bands.map(band => band.layer) { return height }
+  var distance = (@trays[@trays.size - 1].top - goal.trays[goal.trays.size - 1].top).abs()
+  for index, band in @bands {
+    for column, y in band.top.ys {
+      distance = max(distance, (y - goal.bands[index].top.ys[column]).abs())
+    }
+  }
+
+  distance
+}
+
 // These strata, part of the way to a `goal`. A layer or a tray that's new grows up from nothing.
 pub fn Strata.toward(self, goal: Strata, part: F64) -> Strata {
   summit = @trays[@trays.size - 1].top
