@@ -9,6 +9,8 @@
   --wall: #1b2b27;
   --paper: #f7efdf;
   --ink: #35261b;
+  --faded-ink: #6d5b49;
+  --rule: #dccdb0;
 }
 
 html,
@@ -65,4 +67,35 @@ main {
   grid-area: stage;
   justify-self: center;
   width: min(100%, max(480px, (100dvh - 130px) * 660 / 760));
+}
+
+.panel {
+  display: grid;
+  gap: 10px;
+  padding: 14px;
+  border-radius: 12px;
+  background: var(--paper);
+  color: var(--ink);
+  box-shadow: 0 6px 24px #0006;
+}
+
+.panel h2 {
+  margin: 0;
+  font: 700 20px/1.1 var(--font-heading);
+}
+
+.panel > button {
+  justify-self: stretch;
+}
+
+.panel p {
+  margin: 0;
+}
+
+.verdict {
+  padding: 8px 10px;
+  border-radius: 8px;
+  background: #eadfc6;
+  font-size: 13px;
+  line-height: 1.35;
 }

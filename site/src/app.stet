@@ -1,5 +1,6 @@
 // The page: a kitchen on the left, the bin in the middle, and what's going on in it on the right.
 import ./calendar { Calendar }
+import ./kitchen { Kitchen }
 import ./scene { Scene }
 
 view Page() {
@@ -13,6 +14,7 @@ view Page() {
     </header>
     <main>
       <div class="bench">
+        <Kitchen/>
         <section class="stage" aria-label="The bin"><Scene/></section>
       </div>
     </main>

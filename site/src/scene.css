@@ -9,6 +9,8 @@ canvas {
   inset: 0;
   width: 100%;
   height: 100%;
+  cursor: pointer;
+  touch-action: pan-y pinch-zoom;
 }
 
 .tag {

@@ -3,10 +3,31 @@ import browser
 import ./game
 import ./painter { resolution }
 import ./picture/colors { meal_hue }
-import ./picture/strata
+import ./picture/strata { Point }
+import ./plan
 import ./words
 
+// The event is in pixels on the screen, and the picture may be drawn at any size.
+fn point_of(event: PointerEvent) -> Point {
+  Point { x: event.x * strata.width / event.width, y: event.y * strata.height / event.height }
+}
+
+fn is_over_bin(point: Point) -> Bool {
+  point.x <= strata.glass_right and point.y < painter.layout.surface().y_at(point.x)
+}
+
 pub view Scene() {
+  var is_dragging_caddy = false
+
+  fn press(point: Point) {
+    @is_dragging_caddy = is_over_bin(point)
+    drag(point)
+  }
+
+  fn drag(point: Point) {
+    if @is_dragging_caddy { plan.aim(strata.column_at(point.x)) }
+  }
+
   <div class="scene">
     <canvas
       id="soil"
@@ -20,6 +41,10 @@ pub view Scene() {
       height={strata.height * resolution}
       role="img"
       aria-label="The worm bin"
+      on.pointerdown={if event.button == 0 { press(point_of(event)) }}
+      on.pointermove={drag(point_of(event))}
+      on.pointerup={@is_dragging_caddy = false}
+      on.pointercancel={@is_dragging_caddy = false}
       on.mount={await painter.animate(element)}
     ></canvas>
     for layer in reverse game.bin.floor..game.bin.meals.size { <Tag layer={layer}/> }

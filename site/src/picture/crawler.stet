@@ -59,7 +59,7 @@ pub fn Crawler.crawl(edit self, worm: Resident, strata: Strata, clock: F64, seco
   distance = (goal.x - head.x).hypot(goal.y - head.y)
   speed = 7.0 + 0.35 * distance + 3.0 * max(0.0, distance - 38.0)
   turn = ((goal.y - head.y).atan2(goal.x - head.x) - @heading + pi).floor_mod(tau) - pi
-  @heading += turn * min(1.0, seconds * speed / 11.0)
+  @heading += turn * min(1.0, seconds * speed / 17.0)
   @traveled += speed * seconds
   angle = @heading + 0.8 * (@traveled / 5.0).sin()
   x = (head.x + angle.cos() * speed * seconds).clamp(glass_left + 3.0, glass_right - 3.0)

@@ -1,0 +1,24 @@
+// What the page tests share.
+import test_tabs { BrowserTab, css, open_blank_tab, wait }
+
+// Few frames and no gliding keep the tests quick, and their pictures exact.
+pub fn open_bin() -> BrowserTab {
+  tab = open_blank_tab()
+  tab.set_reduced_motion(true)
+  tab.visit("/")
+  tab.set_frame_rate(2)
+  tab
+}
+
+pub fn let_days_pass(days: Int) { wait(1200ms * days + 100ms) }
+
+pub fn serve(tab: BrowserTab) {
+  tab.click(css(".kitchen .primary"))
+  let_days_pass(1)
+}
+
+// Moves the pointer to a place in the picture, which is 660 wide and 760 high.
+pub fn point_in_picture(tab: BrowserTab, x: F64, y: F64) {
+  scale = tab.bounding_box(css("#life")).width / 660.0
+  tab.point_at(css("#life"), x * scale, y * scale)
+}

@@ -1,0 +1,76 @@
+.kitchen {
+  grid-area: kitchen;
+}
+
+.naming {
+  display: grid;
+  grid-template-columns: 1fr 1fr;
+  gap: 8px;
+}
+
+label {
+  gap: 2px;
+  font-size: 12px;
+}
+
+.naming :is(select, input) {
+  width: 100%;
+  min-width: 0;
+  padding-left: 8px;
+}
+
+.caddy {
+  display: grid;
+  gap: 3px;
+  margin: 0;
+  padding: 0;
+}
+
+.caddy li {
+  display: grid;
+  grid-template-columns: 40px 1fr auto 22px auto;
+  align-items: center;
+  margin: 0;
+}
+
+.caddy canvas {
+  width: 32px;
+  border-radius: 7px;
+  background: #5a3f2a;
+}
+
+.caddy .none canvas {
+  opacity: 0.5;
+}
+
+.kind {
+  display: grid;
+  line-height: 1.1;
+}
+
+.kind small {
+  font-size: 11.5px;
+  color: var(--faded-ink);
+}
+
+.handfuls {
+  text-align: center;
+  font-weight: 700;
+  font-variant-numeric: tabular-nums;
+}
+
+.none .handfuls {
+  font-weight: 400;
+  color: var(--faded-ink);
+}
+
+.aim {
+  display: flex;
+  gap: 12px;
+  white-space: nowrap;
+  align-items: center;
+}
+
+.aim input {
+  width: 100%;
+}

@@ -1,0 +1,105 @@
+// The form in which the player makes up a dinner and serves it.
+import browser
+import icons { Icon }
+import ./bin { Refusal }
+import ./dinner { handful }
+import ./grid { columns }
+import ./kinds { Kind }
+import ./menu
+import ./picture/pieces { draw_piece }
+import ./picture/strata { Point }
+import ./plan
+import ./words
+
+table character(kind: Kind) -> Str {
+  :peelings => "steady and mild"
+  :greens   => "quick and warm"
+  :melon    => "best lure, but smothers"
+  :citrus   => "slow and sour"
+  :bread    => "heats up fast"
+  :coffee   => "tempting, but hot"
+  :eggshell => "cancels acid"
+  :paper    => "lets air in, slow"
+}
+
+table explain(refusal: Refusal) -> Str {
+  :empty_caddy => "The caddy is empty. Add a handful of something."
+  :already_fed => "The worms have had today's dinner."
+  :full        => "All three trays are full. Harvest the bottom one to make room."
+}
+
+pub view Kitchen() {
+  <form class="panel light kitchen" aria-label="Tonight's dinner" on.submit={plan.serve()}>
+    <h2>"Tonight's dinner"</h2>
+    <div class="naming">
+      <label>
+        "From the menu"
+        <select value={plan.recipe} on.change={plan.choose_recipe(value)}>
+          for index, recipe in menu.dinners key index {
+            <option value={index}>{recipe.name}</option>
+          }
+        </select>
+      </label>
+      <label>
+        "Label it as"
+        <input
+          maxlength="40"
+          placeholder="Leftovers"
+          value={plan.draft.name}
+          on.input={plan.rename(value)}
+        />
+      </label>
+    </div>
+    <ul class="caddy" aria-label="Handfuls of {words.grams(handful)}">
+      for kind in Kind.all { <Handfuls kind={kind}/> }
+    </ul>
+    <label class="aim">
+      "Where to heap it"
+      <input type="range" min="0" max={columns - 1} value={plan.middle} on.input={plan.aim(value)}/>
+    </label>
+    if plan.refusal is some(refusal) { <p class="verdict">{explain(refusal)}</p> }
+    <button class="primary" disabled={plan.refusal is not none}>
+      <Icon name={icons.utensils}/>
+      "Serve {words.grams(plan.draft.mass())}"
+    </button>
+  </form>
+}
+
+view Handfuls(kind: Kind) {
+  live count = plan.draft.handfuls(kind)
+
+  <li class.none={@count == 0}>
+    <canvas
+      width="64"
+      height="56"
+      aria-hidden="true"
+      on.mount={draw_sample(element, kind)}
+    ></canvas>
+    <span class="kind"><b>{kind.label}</b> " " <small>{character(kind)}</small></span>
+    <button
+      type="button"
+      class="icon small ghost"
+      aria-label="Less {kind.name}"
+      disabled={@count == 0}
+      on.click={plan.remove_handful(kind)}
+    >
+      <Icon name={icons.minus}/>
+    </button>
+    <span class="handfuls">{@count}</span>
+    <button
+      type="button"
+      class="icon small ghost"
+      aria-label="More {kind.name}"
+      disabled={plan.is_caddy_full}
+      on.click={plan.add_handful(kind)}
+    >
+      <Icon name={icons.plus}/>
+    </button>
+  </li>
+}
+
+// Each row shows a piece as it looks in the bin, so the list is also the picture's key.
+fn draw_sample(canvas: HTMLCanvasElement, kind: Kind) {
+  pen = canvas.get_context("2d") else return
+  draw_piece(pen, kind, Point { x: 32.0, y: 28.0 }, -0.35, 1.9, 0.0)
+}

@@ -1,0 +1,61 @@
+import test_tabs { css }
+import ./helpers { let_days_pass, open_bin, point_in_picture, serve }
+
+with test_tabs
+
+test "a dinner from the menu fills the caddy, and handfuls can be added and taken out" {
+  tab = open_bin()
+  tab.type("From the menu", "Melon picnic")
+  expect tab.texts(css(".handfuls")) == ["0", "0", "4", "0", "0", "0", "0", "1"]
+  tab.click("More coffee")
+  tab.click("More coffee")
+  tab.click("Less paper")
+  expect tab.texts(css(".handfuls")) == ["0", "0", "4", "0", "0", "2", "0", "0"]
+  expect tab.is_disabled("Less paper") and tab.is_visible("Serve 300 g")
+}
+
+test "a served dinner becomes a dated layer, under the name that it was given" {
+  tab = open_bin()
+  tab.type("Label it as", " Nan's birthday ")
+  serve(tab)
+  expect tab.value("Label it as") == "Potato soup"
+  tab.type("Label it as", " ")
+  serve(tab)
+  expect tab.texts(css(".tag"))[..2] == ["3 Mar Leftovers", "2 Mar Nan's birthday"]
+}
+
+test "a double click serves one dinner" {
+  tab = open_bin()
+  tab.double_click("Serve 600 g")
+  expect tab.is_visible("The worms have had today's dinner.")
+  let_days_pass(2)
+  expect tab.count(css(".tag")) == 7
+}
+
+test "the caddy holds sixteen handfuls, and an empty one can't be served" {
+  tab = open_bin()
+  for _ in 0..4 { tab.click("More paper") }
+  expect tab.is_disabled("More melon") and tab.is_visible("Serve 800 g")
+  tab.type("From the menu", "Melon picnic")
+  for _ in 0..4 { tab.click("Less melon") }
+  tab.click("Less paper")
+  expect tab.is_disabled("Serve 0 g")
+    and tab.is_visible("The caddy is empty. Add a handful of something.")
+}
+
+test "a full bin takes no more" {
+  tab = open_bin()
+  for _ in 0..6 { serve(tab) }
+  expect tab.is_disabled(css(".kitchen .primary"))
+  expect tab.is_visible("All three trays are full. Harvest the bottom one to make room.")
+}
+
+test "the caddy can be dragged along the top of the bin, until it's let go" {
+  tab = open_bin()
+  point_in_picture(tab, 176.0, 40.0)
+  tab.pointer_down()
+  point_in_picture(tab, 640.0, 20.0)
+  tab.pointer_up()
+  point_in_picture(tab, 50.0, 40.0)
+  expect tab.value("Where to heap it") == "7"
+}
