@@ -99,3 +99,48 @@ main {
   font-size: 13px;
   line-height: 1.35;
 }
+
+.verdict.good {
+  background: #dce8c8;
+  color: #2b4718;
+}
+
+.verdict.bad,
+.readings .bad {
+  background: #f8d8c8;
+  color: #86260c;
+}
+
+.panel h3 {
+  margin: 0;
+  font: 600 12px/1.2 var(--font-sans);
+  color: var(--faded-ink);
+}
+
+.readings {
+  display: grid;
+  grid-template-columns: repeat(3, 1fr);
+  gap: 6px;
+  margin: 0;
+}
+
+.readings > div {
+  padding: 5px 8px;
+  border-radius: 8px;
+  background: #fffaf0;
+  line-height: 1.25;
+}
+
+.readings dt {
+  font-size: 11.5px;
+  font-weight: 400;
+  color: var(--faded-ink);
+}
+
+.readings dd {
+  margin: 0;
+  font-size: 15px;
+  font-weight: 700;
+  font-variant-numeric: tabular-nums;
+  white-space: nowrap;
+}

@@ -18,7 +18,7 @@ pub data Climate {
 }
 
 pub table Trouble | cure: Str {
-  hot             | "Serve less bread and coffee, or heap it away from the last meal."
+  hot             | "Serve less, or heap it away from the last meal."
   sour            | "Add eggshell, or serve less citrus."
   airless         | "Add paper, or serve less melon."
 }

@@ -74,3 +74,11 @@ label {
 .aim input {
   width: 100%;
 }
+
+/* This keeps its height, so that the Serve button doesn't jump about. */
+.outlook {
+  display: grid;
+  gap: 6px;
+  align-content: end;
+  min-height: 128px;
+}

@@ -9,6 +9,7 @@ import ./menu
 import ./picture/pieces { draw_piece }
 import ./picture/strata { Point }
 import ./plan
+import ./readings { Hazards }
 import ./words
 
 table character(kind: Kind) -> Str {
@@ -57,12 +58,34 @@ pub view Kitchen() {
       "Where to heap it"
       <input type="range" min="0" max={columns - 1} value={plan.middle} on.input={plan.aim(value)}/>
     </label>
-    if plan.refusal is some(refusal) { <p class="verdict">{explain(refusal)}</p> }
+    <Outlook/>
     <button class="primary" disabled={plan.refusal is not none}>
       <Icon name={icons.utensils}/>
       "Serve {words.grams(plan.draft.mass())}"
     </button>
   </form>
+}
+
+view Outlook() {
+  <div class="outlook">
+    if plan.refusal is some(refusal) {
+      <p class="verdict">{explain(refusal)}</p>
+    } else if plan.outlook is some(worst) {
+      troubles = worst.troubles()
+      <h3>"Forecast, at its worst"</h3>
+      <dl class="readings"><Hazards climate={worst}/></dl>
+      <p class="verdict" class.bad={not worst.is_safe()} class.good={worst.is_safe()} role="status">
+        if troubles.first() is some(first) {
+          <b>"This would turn {words.listed(troubles.map(trouble => "{trouble.name}"))}."</b>
+          " {first.cure}"
+        } else {
+          "This layer would stay cool, sweet and airy."
+        }
+      </p>
+    } else {
+      <p class="verdict">"Time is passing. Pause to see this dinner's forecast."</p>
+    }
+  </div>
 }
 
 view Handfuls(kind: Kind) {

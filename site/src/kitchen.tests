@@ -1,4 +1,5 @@
 import test_tabs { css }
+import ./forecast
 import ./helpers { let_days_pass, open_bin, point_in_picture, serve }
 
 with test_tabs
@@ -58,4 +59,24 @@ test "the caddy can be dragged along the top of the bin, until it's let go" {
   tab.pointer_up()
   point_in_picture(tab, 50.0, 40.0)
   expect tab.value("Where to heap it") == "7"
+}
+
+test "the forecast warns of a sour dinner, and its cure works" {
+  tab = open_bin()
+  expect tab.is_visible("This layer would stay cool, sweet and airy.")
+  tab.type("From the menu", "Lemon tart")
+  expect tab.texts(css(".outlook .verdict"))
+    == ["This would turn sour. Add eggshell, or serve less citrus."]
+  expect tab.texts(css(".outlook .bad dt")) == ["Acidity"]
+  for _ in 0..4 { tab.click("More eggshell") }
+  expect tab.is_visible("This layer would stay cool, sweet and airy.")
+}
+
+test "the forecast's figures are for the chosen dinner in the chosen place" {
+  tab = open_bin()
+  tab.type("From the menu", "Late breakfast")
+  tab.type("Where to heap it", "7")
+  worst = forecast.worst_climate(menu.opening(), menu.dinners[6], 7) else panic("it was refused")
+  expect tab.texts(css(".outlook dd"))
+    == ["{worst.temperature} °C", "pH {worst.ph / 10}.{worst.ph % 10}", "{worst.air}%"]
 }

@@ -15,7 +15,7 @@ const omelette = dinner("Green omelette", [(3, :greens), (2, :eggshell), (1, :co
 const brunch = dinner("Late breakfast", [(4, :coffee), (3, :bread), (1, :eggshell)])
 const stir_fry = dinner("Stir-fry", [(4, :greens), (3, :peelings), (1, :paper)])
 const lemon_tart = dinner("Lemon tart", [(5, :citrus), (3, :peelings), (1, :paper)])
-const fruit_salad = dinner("Party fruit salad", [(8, :melon), (1, :citrus)])
+const fruit_salad = dinner("Party fruit salad", [(7, :melon), (1, :peelings)])
 const pizza = dinner("Pizza night", [(3, :bread), (3, :paper), (1, :greens)])
 
 pub const dinners: List<Dinner> = [

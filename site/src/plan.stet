@@ -1,5 +1,6 @@
 // Tonight's dinner, while the player is still making it up.
 import ./dinner { Dinner, most_handfuls }
+import ./forecast
 import ./game
 import ./grid { Column }
 import ./kinds { Kind }
@@ -15,6 +16,17 @@ pub var servings = 0
 pub var last_served = menu.dinners[0]
 
 pub live refusal = game.bin.refusal(@draft)
+
+// The name is left out, so that typing it doesn't run the forecast again at each key.
+live scraps = Dinner { name: "", caddy: @draft.caddy }
+
+// Working this out takes too long to do at every tick, so it waits until time stands still.
+pub live outlook = if game.is_waiting {
+  none
+} else {
+  forecast.worst_climate(game.bin, @scraps, @middle)
+}
+
 pub live is_caddy_full = @draft.caddy.size >= most_handfuls
 
 pub fn choose_recipe(index: Size) {

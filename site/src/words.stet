@@ -14,5 +14,14 @@ pub fn date(day: Size) -> Text {
 // A weight to the nearest gram, such as "1,250 g".
 pub fn grams(mass: Mass) -> Text { "{((mass + gram / 2) / gram).with_commas()} g" }
 
+pub fn tenths(count: Int) -> Text { (F64(count) / 10.0).to_fixed(1) }
+
+// Joins words as in "hot, sour and airless".
+pub fn listed(items: [Text]) -> Text {
+  if items.size < 2 { return items.join("") }
+  "{items[..items.size - 1].join(", ")} and {items[items.size - 1]}"
+}
+
+expect listed(["hot"]) == "hot" and listed(["hot", "sour", "airless"]) == "hot, sour and airless"
 expect [0, 27, 28, 334].map(day => date(day)) == ["1 Feb", "28 Feb", "1 Mar", "1 Jan"]
 expect [0, 1499, 1_249_500].map(mass => grams(mass)) == ["0 g", "1 g", "1,250 g"]
