@@ -69,6 +69,18 @@ main {
   width: min(100%, max(480px, (100dvh - 130px) * 660 / 760));
 }
 
+.notes {
+  display: grid;
+  grid-area: notes;
+  gap: 16px;
+}
+
+dialog,
+.toast {
+  background: var(--paper);
+  color: var(--ink);
+}
+
 .panel {
   display: grid;
   gap: 10px;

@@ -1,10 +1,13 @@
 // The page: a kitchen on the left, the bin in the middle, and what's going on in it on the right.
+import widgets/dialog
+import widgets/toasts
 import ./calendar { Calendar }
 import ./kitchen { Kitchen }
 import ./scene { Scene }
+import ./tray { BottomTray }
 
 view Page() {
-  <div class="room dark">
+  <div class="room light">
     <header class="masthead">
       <hgroup>
         <h1>"The Worms Move Upstairs"</h1>
@@ -16,7 +19,10 @@ view Page() {
       <div class="bench">
         <Kitchen/>
         <section class="stage" aria-label="The bin"><Scene/></section>
+        <div class="notes"><BottomTray/></div>
       </div>
     </main>
+    <dialog.ConfirmDialog/>
+    <toasts.ToastList/>
   </div>
 }

@@ -30,6 +30,7 @@ pub type Bin {
   pub readonly floor: Size = 0,
   pub readonly scraps: List<Scrap>,
   pub readonly residents: List<Resident>,
+  pub readonly jars: List<Harvest> = [],
   next_id: Int,
 }
   claim @floor < @meals.size <= @floor + most_layers
@@ -207,7 +208,7 @@ pub fn Bin.harvest(edit self) -> Harvest {
   require @can_harvest()
   claim served_in(@scraps) == old served_in(@scraps)
   spec tray = old @span().bottom_tray()
-  claim result == old @bottom_tray()
+  claim result == old @bottom_tray() and @jars == old @jars + [result]
 
   // Nobody goes missing without being counted, and nobody upstairs is disturbed.
   claim result.worms + result.cocoons == old @residents.size - @residents.size
@@ -220,6 +221,7 @@ pub fn Bin.harvest(edit self) -> Harvest {
   take_from_worms(edit @scraps, evicted, :harvest)
   @residents = @residents.filter(resident => not lowest.has(resident.spot))
   @floor += layers_per_tray
+  @jars.push(report)
   report
 }
 

@@ -1,4 +1,5 @@
 // The state of play, and the passing of time.
+import widgets/toasts
 import ./bin as bins { ticks_per_day }
 import ./dinner { Dinner }
 import ./grid { Column }
@@ -8,6 +9,8 @@ const tick_length = 300ms
 
 pub var bin = menu.opening()
 pub live survey = @bin.survey()
+pub live tray = @bin.bottom_tray()
+pub live is_tray_ready = @bin.can_harvest() and @tray.stars() == 3
 
 var ticks_to_wait = 0
 pub live is_waiting = @ticks_to_wait > 0
@@ -23,12 +26,26 @@ pub fn serve(dinner: Dinner, middle: Column) {
   @ticks_to_wait = max(@ticks_to_wait, ticks_per_day)
 }
 
+// Returns the new jar's place on the shelf.
+pub fn harvest() -> Size? {
+  if not @bin.can_harvest() { return none }
+  _ = @bin.harvest()
+  @bin.jars.size - 1
+}
+
 task pass_time {
   run while @is_waiting
 
   loop {
     await sleep(tick_length)
+    was_ready = @is_tray_ready
     @bin.tick()
     @ticks_to_wait -= 1
+
+    // The moment may last only a tick or two, so it mustn't slip by in the middle of a week.
+    if @is_tray_ready and not was_ready {
+      pause()
+      toasts.show("The bottom tray is empty and ripe.", kind: :success)
+    }
   }
 }

@@ -22,3 +22,12 @@ pub fn point_in_picture(tab: BrowserTab, x: F64, y: F64) {
   scale = tab.bounding_box(css("#life")).width / 660.0
   tab.point_at(css("#life"), x * scale, y * scale)
 }
+
+// Three dinners, four days apart, empty the first tray. Time stops by itself when they have.
+pub fn coax_everyone_up(tab: BrowserTab) {
+  for _ in 0..3 {
+    serve(tab)
+    for _ in 0..3 { tab.click("Wait a day") }
+    let_days_pass(3)
+  }
+}

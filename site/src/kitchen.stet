@@ -30,7 +30,7 @@ table explain(refusal: Refusal) -> Str {
 }
 
 pub view Kitchen() {
-  <form class="panel light kitchen" aria-label="Tonight's dinner" on.submit={plan.serve()}>
+  <form class="panel kitchen" aria-label="Tonight's dinner" on.submit={plan.serve()}>
     <h2>"Tonight's dinner"</h2>
     <div class="naming">
       <label>

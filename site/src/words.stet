@@ -16,6 +16,11 @@ pub fn grams(mass: Mass) -> Text { "{((mass + gram / 2) / gram).with_commas()} g
 
 pub fn tenths(count: Int) -> Text { (F64(count) / 10.0).to_fixed(1) }
 
+// This leaves out neither, even at zero, since a harvest has to report both.
+pub fn residents(worms: Int, cocoons: Int) -> Text {
+  "{worms.with_noun("worm", "worms")} and {cocoons.with_noun("cocoon", "cocoons")}"
+}
+
 // Joins words as in "hot, sour and airless".
 pub fn listed(items: [Text]) -> Text {
   if items.size < 2 { return items.join("") }

@@ -1,0 +1,58 @@
+// What a seasoned keeper would say to do next.
+import ./bin { Bin, ticks_per_day }
+import ./grid { layers_per_tray, most_layers }
+import ./survey { Survey }
+import ./words
+
+// A meal's scent has mostly faded after this many days.
+const days_between_meals = 3
+
+pub fn advise(bin: Bin, survey: Survey) -> Text {
+  tray = bin.bottom_tray()
+  layers = bin.meals.size - bin.floor
+  if bin.residents.is_empty() {
+    return "No worms are left, so scraps will only rot. Start a new bin, at the foot of the page."
+  }
+
+  if not bin.can_harvest() {
+    needed = (layers_per_tray + 1 - layers).with_noun("more dinner", "more dinners")
+    return "There's no upstairs yet. Serve {needed} to start the next tray."
+  }
+
+  if tray.stars() == 3 {
+    return "Everyone has moved upstairs. Harvest before anyone wanders back!"
+  }
+
+  if not survey.climates.all(climate => climate.is_safe()) {
+    return "Worms won't enter or eat in a bad pocket, so its food is rotting. Give it time to recover."
+  }
+
+  if layers == most_layers and tray.worms > 0 {
+    return "There's no room for another lure. Wait for a good moment, or accept a few stowaways."
+  }
+
+  if layers < most_layers and bin.day() - bin.meals[bin.meals.size - 1].day >= days_between_meals {
+    return "The scent from upstairs is fading. Serve a dinner to draw the worms up."
+  }
+
+  if last_hatching(bin) is some(day) {
+    return "Cocoons can't be coaxed, so let some days pass. The last of these hatches by {words.date(day)}."
+  }
+
+  if tray.worms > 0 {
+    return "The stragglers are following their noses. Give them a day or two."
+  }
+
+  "Nobody's home, but the last scraps need a few more days."
+}
+
+// The first day that begins with all of the bottom tray's cocoons hatched.
+fn last_hatching(bin: Bin) -> Size? {
+  due = try bin.residents
+    .filter_map(resident => match resident.stage {
+      :cocoon(tick) if bin.span().bottom_tray().has(resident.spot) => some(tick)
+      else => none
+    })
+    .max()
+  due / ticks_per_day + 1
+}

@@ -1,0 +1,77 @@
+// A jar of harvested compost, and its label.
+import widgets/dialog
+import ./game
+import ./harvest { Harvest, Share }
+import ./picture/colors { meal_hue }
+import ./scrap { gram }
+import ./words
+
+// A jar looks full with this much in it.
+const capacity = 1100 * gram
+
+// Each dinner's compost is a stripe, with the oldest at the bottom.
+pub view Jar(harvest: Harvest) {
+  live whole = F64(max(capacity, harvest.compost()))
+
+  <span class="jar" aria-hidden="true">
+    <span class="glass">
+      for share in harvest.shares key share.meal {
+        <span
+          class="stripe"
+          style.height="{100.0 * F64(share.compost) / @whole}%"
+          style.--hue={meal_hue(share.meal)}
+        ></span>
+      }
+    </span>
+    <span class="sticker">
+      <b>{words.date(harvest.day)}</b>
+      {words.grams(harvest.compost())}
+      <Stars count={harvest.stars()}/>
+    </span>
+  </span>
+}
+
+view Stars(count: Size) {
+  <span class="stars" role="img" aria-label="{count} of 3 stars">
+    "{"★".repeat(count)}{"☆".repeat(3 - count)}"
+  </span>
+}
+
+// `number` is the jar's place on the shelf, from 0.
+pub view JarLabel(number: Size, on.close) {
+  harvest = game.bin.jars.get(number) else return
+
+  <dialog.Dialog class="label" aria-label="Jar {number + 1}" on.close={on.close()}>
+    <div class="sheet">
+      <div class="portrait"><Jar harvest={harvest}/></div>
+      <div class="words">
+        <h2>"Jar {number + 1}: {words.grams(harvest.compost())} of compost"</h2>
+        <p class="census">
+          <Stars count={harvest.stars()}/>
+          " Harvested on {words.date(harvest.day)}, with "
+          <b>{words.residents(harvest.worms, harvest.cocoons)}</b>
+          " still in the tray, and {words.grams(harvest.unfinished)} of scraps unfinished."
+        </p>
+        <h3>"Made from"</h3>
+        <ul>
+          for share in harvest.shares.sorted_by(share => -share.compost) key share.meal {
+            <Ingredient share={share}/>
+          }
+        </ul>
+        <button class="primary" on.click={on.close()}>"Put it on the shelf"</button>
+      </div>
+    </div>
+  </dialog.Dialog>
+}
+
+view Ingredient(share: Share) {
+  meal = game.bin.meals.get(share.meal) else return
+
+  <li style.--hue={meal_hue(share.meal)}>
+    <span class="name">"{meal.name} " <small>{words.date(meal.day)}</small></span>
+    " "
+    <span class="weight">
+      if share.compost < gram / 2 { "a trace" } else { {words.grams(share.compost)} }
+    </span>
+  </li>
+}

@@ -1,0 +1,60 @@
+import test_tabs { css }
+import ./helpers { coax_everyone_up, let_days_pass, open_bin }
+import ./menu
+
+with test_tabs
+
+// Counts the opening's bottom four layers without the harvest's help.
+fn downstairs() -> (Int, Int) {
+  residents = menu.opening().residents.filter(resident => resident.spot.layer < 4)
+  worms = residents.count(resident => resident.stage == :worm)
+  (worms, residents.size - worms)
+}
+
+test "an early harvest asks first, and then reports just who was left in the tray" {
+  (worms, cocoons) = downstairs()
+  expect worms != cocoons
+  tab = open_bin()
+  expect tab.texts(css(".figure"))[..2] == ["{worms}", "{cocoons}"]
+  tab.click(css(".tray button"))
+  expect tab.is_visible(
+    "{worms} worms and {cocoons} cocoons would leave the bin with it, for good."
+  )
+  tab.click("Harvest anyway")
+  expect tab.texts(css(".census b")) == ["{worms} worms and {cocoons} cocoons"]
+  expect tab.texts(css(".census .stars")) == ["☆☆☆"]
+  tab.click("Put it on the shelf")
+  expect tab.texts(css(".tag")) == ["27 Feb Potato soup", "22 Feb Pizza night"]
+  expect tab.is_disabled(css(".tray button"))
+}
+
+test "time stops while the question is open, and the tray stays if the answer is no" {
+  tab = open_bin()
+  tab.click("Wait a week")
+  tab.click(css(".tray button"))
+  let_days_pass(2)
+  tab.click("Leave it")
+  expect tab.texts(css(".today")) == ["2 Mar morning"] and tab.count(css(".tag")) == 6
+}
+
+test "three dinners empty the tray, and its jar names the dinners that it came from" {
+  set_time_limit(120s)
+  tab = open_bin()
+  coax_everyone_up(tab)
+  expect tab.is_visible("The bottom tray is empty and ripe.")
+  expect tab.texts(css(".today")) == ["13 Mar evening"]
+  expect tab.texts(css(".figure")) == ["0", "0", "90%"]
+  tab.click("Harvest 794 g")
+  expect tab.texts(css(".census")) == [
+    "★★★ Harvested on 13 Mar, with 0 worms and 0 cocoons still in the tray, and 79 g of scraps unfinished.",
+  ]
+
+  // The pizza was served in the tray above, and worms carried a little of it down.
+  expect tab.texts(css("dialog li")) == [
+    "Sunday roast 16 Feb 273 g",
+    "Stir-fry 12 Feb 200 g",
+    "Potato soup 1 Feb 184 g",
+    "Green omelette 7 Feb 133 g",
+    "Pizza night 22 Feb 5 g",
+  ]
+}
