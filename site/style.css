@@ -100,6 +100,14 @@ dialog,
   justify-self: stretch;
 }
 
+:where(.panel, dialog) button:where(:not(.primary, .danger, .ghost, .plain)) {
+  background: #e8d9b9;
+}
+
+:where(.panel, dialog) button:where(:not(.primary, .danger, .plain):enabled:hover) {
+  background: #dcc9a0;
+}
+
 .panel p {
   margin: 0;
 }

@@ -2,6 +2,7 @@
 import widgets/dialog
 import widgets/toasts
 import ./calendar { Calendar }
+import ./inspector { Inspector }
 import ./kitchen { Kitchen }
 import ./scene { Scene }
 import ./tray { BottomTray }
@@ -19,7 +20,7 @@ view Page() {
       <div class="bench">
         <Kitchen/>
         <section class="stage" aria-label="The bin"><Scene/></section>
-        <div class="notes"><BottomTray/></div>
+        <div class="notes"><BottomTray/><Inspector/></div>
       </div>
     </main>
     <dialog.ConfirmDialog/>

@@ -1,5 +1,6 @@
 // What the page tests share.
-import test_tabs { BrowserTab, css, open_blank_tab, wait }
+import test_tabs { BrowserTab, TestColor, css, open_blank_tab, wait }
+import ./picture/strata { Point }
 
 // Few frames and no gliding keep the tests quick, and their pictures exact.
 pub fn open_bin() -> BrowserTab {
@@ -12,6 +13,8 @@ pub fn open_bin() -> BrowserTab {
 
 pub fn let_days_pass(days: Int) { wait(1200ms * days + 100ms) }
 
+pub fn repaint() { wait(1s) }
+
 pub fn serve(tab: BrowserTab) {
   tab.click(css(".kitchen .primary"))
   let_days_pass(1)
@@ -21,6 +24,12 @@ pub fn serve(tab: BrowserTab) {
 pub fn point_in_picture(tab: BrowserTab, x: F64, y: F64) {
   scale = tab.bounding_box(css("#life")).width / 660.0
   tab.point_at(css("#life"), x * scale, y * scale)
+}
+
+// The color of one of the two canvases at a place in the picture.
+pub fn color_in_picture(tab: BrowserTab, canvas: Str, at: Point) -> TestColor {
+  scale = tab.bounding_box(css(canvas)).width / 660.0
+  tab.color_at(css(canvas), at.x * scale, at.y * scale)
 }
 
 // Three dinners, four days apart, empty the first tray. Time stops by itself when they have.

@@ -3,17 +3,17 @@
 import browser
 import math { pi }
 import ./game
+import ./inspection
 import ./picture/cabinet
 import ./picture/caddy
 import ./picture/crawler { Crawler }
+import ./picture/lens { Lens }
 import ./picture/life
 import ./picture/pen { Pen }
 import ./picture/soil
 import ./picture/strata { Strata, between, middle_of }
+import ./picture/trouble
 import ./plan
-
-// The canvases have this many pixels for each unit of the picture, which keeps them sharp.
-pub const resolution = 2.0
 
 pub live layout = Strata(game.survey)
 
@@ -28,15 +28,17 @@ data Frame {
   since_serving: F64 = caddy.fall_seconds,
 }
 
+// The soil is repainted when any of this changes.
+data Backdrop { strata: Strata, lens: Lens?, pixels: Int }
+
 pub fn animate(front_canvas: HTMLCanvasElement) {
   front = front_canvas.get_context("2d") else return
   back = document.element("canvas#soil").get_context("2d") else return
   var frame = Frame { strata: @layout, caddy_x: middle_of(plan.middle) }
-  paint_back(back, frame.strata)
+  var painted: Backdrop? = none
   var last_time = await Window.next_frame()
   loop {
     now = await Window.next_frame()
-    is_stale = frame.strata != @layout
     if Window.matches_media("(prefers-reduced-motion: reduce)") {
       frame.jump(@layout)
     } else {
@@ -44,8 +46,11 @@ pub fn animate(front_canvas: HTMLCanvasElement) {
     }
 
     last_time = now
-    if is_stale { paint_back(back, frame.strata) }
-    paint_front(front, frame)
+    pixels = (F64(front_canvas.client_width) * window.device_pixel_ratio).to_int_clamped(1, 2000)
+    backdrop = Backdrop { strata: frame.strata, lens: inspection.lens, pixels }
+    if painted != backdrop { paint_back(back, backdrop) }
+    painted = backdrop
+    paint_front(front, frame, pixels)
   }
 }
 
@@ -77,8 +82,15 @@ fn Frame.move_worms(edit self, seconds: F64) {
   @crawlers = moved
 }
 
-fn wipe(pen: Pen) {
-  pen.set_transform(resolution, 0, 0, resolution, 0, 0)
+// Clears a canvas, and gives it the width in pixels that it has on the screen, so that it's sharp.
+fn wipe(pen: Pen, pixels: Int) {
+  scale = F64(pixels) / strata.width
+  if pen.canvas.width != pixels {
+    pen.canvas.width = pixels
+    pen.canvas.height = (strata.height * scale).round()
+  }
+
+  pen.set_transform(scale, 0, 0, scale, 0, 0)
   pen.clear_rect(0, 0, strata.width, strata.height)
 }
 
@@ -94,20 +106,28 @@ fn behind_glass(pen: Pen, shown: Strata, draw: fn()) {
   pen.restore()
 }
 
-fn paint_back(pen: Pen, shown: Strata) {
-  wipe(pen)
+fn paint_back(pen: Pen, backdrop: Backdrop) {
+  shown = backdrop.strata
+  wipe(pen, backdrop.pixels)
   cabinet.draw_back(pen, shown)
-  behind_glass(pen, shown, () => soil.draw_soil(pen, shown, game.survey))
+  behind_glass(pen, shown, () => {
+    soil.draw_soil(pen, shown, game.survey)
+    match backdrop.lens {
+      some(chosen) => lens.draw_lens(pen, shown, game.survey, chosen)
+      none => trouble.draw_glow(pen, shown, game.survey)
+    }
+  })
+
   cabinet.draw_front(pen, shown)
 }
 
-fn paint_front(pen: Pen, frame: Frame) {
-  wipe(pen)
-  behind_glass(
-    pen,
-    frame.strata,
-    () => life.draw_residents(pen, frame.strata, game.bin.residents, frame.crawlers),
-  )
+fn paint_front(pen: Pen, frame: Frame, pixels: Int) {
+  wipe(pen, pixels)
+  behind_glass(pen, frame.strata, () => {
+    life.draw_residents(pen, frame.strata, game.bin.residents, frame.crawlers)
+    trouble.draw_warnings(pen, frame.strata, game.survey, frame.clock)
+  })
+
   paint_caddy(pen, frame)
 }
 

@@ -1,7 +1,7 @@
 // The bin as it's seen through the glass, with a dated tag on each layer.
 import browser
 import ./game
-import ./painter { resolution }
+import ./painter
 import ./picture/colors { meal_hue }
 import ./picture/strata { Point }
 import ./plan
@@ -29,16 +29,9 @@ pub view Scene() {
   }
 
   <div class="scene">
-    <canvas
-      id="soil"
-      width={strata.width * resolution}
-      height={strata.height * resolution}
-      aria-hidden="true"
-    ></canvas>
+    <canvas id="soil" aria-hidden="true"></canvas>
     <canvas
       id="life"
-      width={strata.width * resolution}
-      height={strata.height * resolution}
       role="img"
       aria-label="The worm bin"
       on.pointerdown={if event.button == 0 { press(point_of(event)) }}

@@ -1,0 +1,36 @@
+// The panel for looking closer.
+import ./inspection
+import ./picture/colors { hex }
+import ./picture/lens { Lens }
+
+pub view Inspector() {
+  <section class="panel inspector" aria-label="Look closer">
+    <h2>"Look closer"</h2>
+    <div class="lenses" role="group" aria-label="Tint the pockets by">
+      for choice in Lens.all {
+        <button
+          class="small"
+          aria-pressed={inspection.lens == choice}
+          on.click={inspection.toggle_lens(choice)}
+        >
+          {choice.label}
+        </button>
+      }
+    </div>
+    if inspection.lens is some(chosen) { <Scale chosen={chosen}/> }
+  </section>
+}
+
+view Scale(chosen: Lens) {
+  (from, to) = (hex(chosen.from), hex(chosen.to))
+
+  <p
+    class="scale"
+    style.--from="rgb({from.red} {from.green} {from.blue})"
+    style.--to="rgb({to.red} {to.green} {to.blue})"
+  >
+    <span>{chosen.low}</span>
+    <span class="ramp"></span>
+    <span>{chosen.high}</span>
+  </p>
+}
