@@ -1,10 +1,41 @@
 // What the player has chosen to look at.
+import ./game
+import ./grid { Spot, columns }
 import ./picture/lens as lenses { Lens }
+
+pub type Subject = pocket(Spot) | meal(Size)
 
 // With none, the bin is seen through plain glass.
 pub var lens: Lens? = none
 
+var chosen: Subject? = none
+
+// A harvest or a new bin can take away what was chosen.
+pub live subject = match @chosen {
+  some(:pocket(spot)) if not game.bin.span().has(spot) => none
+  some(:meal(meal)) if meal >= game.bin.meals.size => none
+  else => @chosen
+}
+
 // Choosing the lens that's already on takes it off.
-pub fn toggle_lens(chosen: Lens) {
-  @lens = if @lens == chosen { none } else { chosen }
+pub fn toggle_lens(picked: Lens) {
+  @lens = if @lens == picked { none } else { picked }
+}
+
+pub fn toggle(picked: Subject) {
+  @chosen = if @subject == picked { none } else { picked }
+}
+
+pub fn clear() { @chosen = none }
+
+// Moves to the next pocket, or starts at the top left if none is chosen.
+pub fn step(right: Int, up: Int) {
+  span = game.bin.span()
+  @chosen = :pocket(match @subject {
+    some(:pocket(spot)) => Spot {
+      layer: (spot.layer + up).clamp(span.floor, span.top - 1),
+      column: (spot.column + right).clamp(0, columns - 1),
+    }
+    else => Spot { layer: span.top - 1, column: 0 }
+  })
 }

@@ -26,3 +26,17 @@
   border-radius: 4px;
   background: linear-gradient(90deg, var(--from), var(--to));
 }
+
+.key {
+  display: grid;
+  gap: 8px;
+  margin: 0;
+  padding: 0;
+  list-style: none;
+  font-size: 13px;
+  line-height: 1.35;
+}
+
+.key li {
+  margin: 0;
+}

@@ -1,4 +1,6 @@
 // The panel for looking closer.
+import ./bin { days_to_hatch }
+import ./details { MealDetails, PocketDetails }
 import ./inspection
 import ./picture/colors { hex }
 import ./picture/lens { Lens }
@@ -18,7 +20,25 @@ pub view Inspector() {
       }
     </div>
     if inspection.lens is some(chosen) { <Scale chosen={chosen}/> }
+    match inspection.subject {
+      some(:pocket(spot)) => <PocketDetails spot={spot}/>
+      some(:meal(meal)) => <MealDetails number={meal}/>
+      none => <Key/>
+    }
   </section>
+}
+
+view Key() {
+  <ul class="key">
+    <li>"Worms go to whichever neighboring pocket has the best moisture, air and food."</li>
+    <li>"The yellow beads are cocoons. They hatch where they lie, after {days_to_hatch} days."</li>
+    <li>
+      <b>"Pick a pocket"</b>
+      " to take its readings, or "
+      <b>"a dated tag"</b>
+      " to see where that dinner went."
+    </li>
+  </ul>
 }
 
 view Scale(chosen: Lens) {

@@ -3,10 +3,11 @@
 import browser
 import math { pi }
 import ./game
-import ./inspection
+import ./inspection { Subject }
 import ./picture/cabinet
 import ./picture/caddy
 import ./picture/crawler { Crawler }
+import ./picture/highlight
 import ./picture/lens { Lens }
 import ./picture/life
 import ./picture/pen { Pen }
@@ -29,7 +30,7 @@ data Frame {
 }
 
 // The soil is repainted when any of this changes.
-data Backdrop { strata: Strata, lens: Lens?, pixels: Int }
+data Backdrop { strata: Strata, lens: Lens?, subject: Subject?, pixels: Int }
 
 pub fn animate(front_canvas: HTMLCanvasElement) {
   front = front_canvas.get_context("2d") else return
@@ -47,7 +48,13 @@ pub fn animate(front_canvas: HTMLCanvasElement) {
 
     last_time = now
     pixels = (F64(front_canvas.client_width) * window.device_pixel_ratio).to_int_clamped(1, 2000)
-    backdrop = Backdrop { strata: frame.strata, lens: inspection.lens, pixels }
+    backdrop = Backdrop {
+      strata: frame.strata,
+      lens: inspection.lens,
+      subject: inspection.subject,
+      pixels,
+    }
+
     if painted != backdrop { paint_back(back, backdrop) }
     painted = backdrop
     paint_front(front, frame, pixels)
@@ -116,6 +123,8 @@ fn paint_back(pen: Pen, backdrop: Backdrop) {
       some(chosen) => lens.draw_lens(pen, shown, game.survey, chosen)
       none => trouble.draw_glow(pen, shown, game.survey)
     }
+
+    if backdrop.subject is some(:meal(meal)) { highlight.draw_trace(pen, shown, game.survey, meal) }
   })
 
   cabinet.draw_front(pen, shown)
@@ -124,9 +133,15 @@ fn paint_back(pen: Pen, backdrop: Backdrop) {
 fn paint_front(pen: Pen, frame: Frame, pixels: Int) {
   wipe(pen, pixels)
   behind_glass(pen, frame.strata, () => {
+    // Worms fade while a dinner is traced, so that they don't hide it.
+    if inspection.subject is some(:meal(_)) { pen.global_alpha = 0.25 }
     life.draw_residents(pen, frame.strata, game.bin.residents, frame.crawlers)
     trouble.draw_warnings(pen, frame.strata, game.survey, frame.clock)
   })
+
+  if inspection.subject is some(:pocket(spot)) {
+    highlight.draw_pocket_outline(pen, frame.strata, spot)
+  }
 
   paint_caddy(pen, frame)
 }

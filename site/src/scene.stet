@@ -1,6 +1,7 @@
 // The bin as it's seen through the glass, with a dated tag on each layer.
 import browser
 import ./game
+import ./inspection { Subject }
 import ./painter
 import ./picture/colors { meal_hue }
 import ./picture/strata { Point }
@@ -16,11 +17,32 @@ fn is_over_bin(point: Point) -> Bool {
   point.x <= strata.glass_right and point.y < painter.layout.surface().y_at(point.x)
 }
 
+fn pick(point: Point) {
+  if painter.layout.spot_at(point) is some(spot) { inspection.toggle(:pocket(spot)) }
+}
+
+fn press_key(event: KeyEvent) {
+  match event.key {
+    "ArrowLeft" => inspection.step(-1, 0)
+    "ArrowRight" => inspection.step(1, 0)
+    "ArrowUp" => inspection.step(0, 1)
+    "ArrowDown" => inspection.step(0, -1)
+    "Escape" => inspection.clear()
+    else => return
+  }
+
+  event.prevent_default()
+}
+
 pub view Scene() {
   var is_dragging_caddy = false
 
+  // A drag that ends over the soil isn't a click on a pocket.
+  var began_over_bin = false
+
   fn press(point: Point) {
-    @is_dragging_caddy = is_over_bin(point)
+    @began_over_bin = is_over_bin(point)
+    @is_dragging_caddy = @began_over_bin
     drag(point)
   }
 
@@ -32,8 +54,11 @@ pub view Scene() {
     <canvas id="soil" aria-hidden="true"></canvas>
     <canvas
       id="life"
-      role="img"
-      aria-label="The worm bin"
+      role="application"
+      aria-label="The worm bin. Use the arrow keys to look at its pockets."
+      tabindex="0"
+      on.keydown={press_key(event)}
+      on.click={if not @began_over_bin { pick(point_of(event)) }}
       on.pointerdown={if event.button == 0 { press(point_of(event)) }}
       on.pointermove={drag(point_of(event))}
       on.pointerup={@is_dragging_caddy = false}
@@ -49,6 +74,8 @@ view Tag(layer: Size) {
 
   <button
     class="tag plain"
+    aria-pressed={inspection.subject == Subject.meal(layer)}
+    on.click={inspection.toggle(:meal(layer))}
     style.top="{100.0 * painter.layout.tag_y(layer) / strata.height}%"
     style.--hue={meal_hue(layer)}
   >

@@ -22,6 +22,16 @@ pub fn Pocket.soft(self) -> Mass { @morsels.sum(morsel => morsel.portion.soft) }
 
 pub fn Pocket.compost(self) -> Mass { @morsels.sum(morsel => morsel.portion.compost) }
 
+// How much of each meal is here, with the most first.
+pub fn Pocket.by_meal(self) -> List<(Size, Mass)> {
+  var masses = Map<Size, Mass>()
+  for morsel in @morsels {
+    masses.get_or_insert(morsel.meal, 0) += morsel.portion.mass()
+  }
+
+  masses.map((meal, mass) => (meal, mass)).sorted_by(((_, mass)) => -mass)
+}
+
 // Draws one of the pocket's scraps by lot. It's none if nothing there has any weight.
 pub fn Pocket.pick(self, seed: Int, weight: fn(Morsel) -> Int) -> Size? {
   total = @morsels.sum(morsel => weight(morsel))

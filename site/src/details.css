@@ -1,0 +1,34 @@
+h3 {
+  overflow-wrap: anywhere;
+}
+
+.contents {
+  display: grid;
+  gap: 1px;
+  margin: 0;
+  padding: 0;
+  font-size: 13px;
+}
+
+li {
+  display: grid;
+  grid-template-columns: 10px 1fr auto;
+  gap: 8px;
+  align-items: baseline;
+  margin: 0;
+  overflow-wrap: anywhere;
+  font-variant-numeric: tabular-nums;
+}
+
+.swatch {
+  height: 10px;
+  border-radius: 50%;
+}
+
+.bar {
+  display: flex;
+  min-width: 120px;
+  height: 12px;
+  overflow: hidden;
+  border-radius: 6px;
+}

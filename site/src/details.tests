@@ -1,0 +1,81 @@
+import test_tabs { BrowserTab, css }
+import ./helpers { color_in_picture, open_bin, point_in_picture, repaint }
+import ./menu
+import ./picture/strata { Strata }
+
+with test_tabs
+
+fn click_pocket(tab: BrowserTab, spot: Spot) {
+  at = Strata(menu.opening().survey()).point(spot)
+  point_in_picture(tab, at.x, at.y)
+  tab.pointer_down()
+  tab.pointer_up()
+}
+
+test "a pocket shows its own residents, readings and contents" {
+  bin = menu.opening()
+  spot = Spot { layer: 3, column: 4 }
+  here = bin.residents.filter(resident => resident.spot == spot)
+  cocoons = here.count(resident => resident.stage != :worm)
+  climate = bin.survey().climate(spot)
+  roast = bin.scraps.filter(scrap => scrap.meal == 3).sum(scrap => scrap.portion_at(spot).mass())
+
+  tab = open_bin()
+  click_pocket(tab, spot)
+  expect tab.is_visible("Layer of 16 Feb, pocket 5 of 8")
+  expect cocoons > 0
+    and tab.texts(css(".occupants")) == [words.residents(here.size - cocoons, cocoons)]
+  expect tab.texts(css(".inspector dd")) == [
+    "{climate.temperature} °C",
+    "pH {climate.ph / 10}.{climate.ph % 10}",
+    "{climate.air}%",
+    "{climate.moisture}%",
+    "{climate.food}%",
+    "{climate.comfort() / 10}%",
+  ]
+  expect tab.texts(css(".contents li"))[0] == "Sunday roast {(roast + 500) / 1000} g"
+}
+
+test "the arrow keys move among the pockets, and stop at the walls" {
+  tab = open_bin()
+  tab.focus(css("#life"))
+  for key in ["down", "up", "left", "down", "right"] { tab.press(key) }
+  expect tab.is_visible("Layer of 22 Feb, pocket 2 of 8")
+  tab.press("escape")
+  expect tab.count(css(".inspector h3")) == 0
+}
+
+test "a pocket that's harvested is no longer shown" {
+  tab = open_bin()
+  click_pocket(tab, Spot { layer: 0, column: 0 })
+  expect tab.is_visible("Layer of 1 Feb, pocket 1 of 8")
+  tab.click(css(".tray button"))
+  tab.click("Harvest anyway")
+  tab.click("Put it on the shelf")
+  repaint()
+  expect tab.count(css(".inspector h3")) == 0 and tab.count(css(".key")) == 1
+}
+
+test "a tag shows what its dinner has become, and lights up the pockets that it's in" {
+  tab = open_bin()
+  tab.click("16 Feb Sunday roast")
+  account = Account(menu.opening().fate_of(3))
+  expect tab.texts(css(".inspector p b")) == ["648 g"]
+  expect tab.texts(css(".contents li")) == [
+    "Food {account.food} g",
+    "Worm {account.worm} g",
+    "Compost {account.compost} g",
+    "Gas {account.gas} g",
+    "Water {account.water} g",
+  ]
+
+  repaint()
+  expect sparks_seen(tab, Spot { layer: 3, column: 5 }) > 0
+  expect sparks_seen(tab, Spot { layer: 0, column: 0 }) == 0
+}
+
+fn sparks_seen(tab: BrowserTab, spot: Spot) -> Int {
+  shown = Strata(menu.opening().survey())
+  points = List.filled_by(10, step => shown.point(spot, across: 0.05 + 0.1 * F64(step)))
+  points.count(at => color_in_picture(tab, "#soil", at).g > 150)
+}
