@@ -55,6 +55,12 @@ main {
   color: #c5d2c4;
 }
 
+main {
+  display: grid;
+  grid-template-columns: minmax(0, 1fr);
+  gap: 32px;
+}
+
 .bench {
   display: grid;
   grid-template: "kitchen stage notes" / 316px minmax(0, 1fr) 300px;

@@ -6,6 +6,7 @@ import ./inspector { Inspector }
 import ./kitchen { Kitchen }
 import ./scene { Scene }
 import ./tray { BottomTray }
+import ./windowsill { Progress, Windowsill }
 
 view Page() {
   <div class="room light">
@@ -14,6 +15,7 @@ view Page() {
         <h1>"The Worms Move Upstairs"</h1>
         <p>"Feed the top of the bin to coax everyone out of the bottom tray. Then harvest it."</p>
       </hgroup>
+      <Progress/>
       <Calendar/>
     </header>
     <main>
@@ -22,6 +24,7 @@ view Page() {
         <section class="stage" aria-label="The bin"><Scene/></section>
         <div class="notes"><BottomTray/><Inspector/></div>
       </div>
+      <Windowsill/>
     </main>
     <dialog.ConfirmDialog/>
     <toasts.ToastList/>

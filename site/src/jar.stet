@@ -1,6 +1,7 @@
 // A jar of harvested compost, and its label.
 import widgets/dialog
 import ./game
+import ./garden
 import ./harvest { Harvest, Share }
 import ./picture/colors { meal_hue }
 import ./scrap { gram }
@@ -52,6 +53,9 @@ pub view JarLabel(number: Size, on.close) {
           <b>{words.residents(harvest.worms, harvest.cocoons)}</b>
           " still in the tray, and {words.grams(harvest.unfinished)} of scraps unfinished."
         </p>
+        if garden.winning_jars(game.bin.jars) is some(jars) and jars.size == number + 1 {
+          <p class="verdict good">{garden.victory(jars)}</p>
+        }
         <h3>"Made from"</h3>
         <ul>
           for share in harvest.shares.sorted_by(share => -share.compost) key share.meal {

@@ -41,10 +41,14 @@ const history: List<(Dinner, Column, Int)> = [
   (soup, 5, 3),
 ]
 
+const days_alone = 6
+
+pub const opening_day = days_alone + history.sum(((_, _, days)) => days)
+
 // The first screen is a bin with a past. That past is played out by the same rules as the rest.
 pub fn opening() -> Bin {
   var bin = Bin(soup, founders)
-  pass_days(edit bin, 6)
+  pass_days(edit bin, days_alone)
   for (meal, middle, days) in history {
     bin.serve(meal, middle) catch _ { panic("the opening serves one dinner a night") }
     pass_days(edit bin, days)
