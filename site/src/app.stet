@@ -1,6 +1,7 @@
 // The page: a kitchen on the left, the bin in the middle, and what's going on in it on the right.
 import widgets/dialog
 import widgets/toasts
+import ./books { Books }
 import ./calendar { Calendar }
 import ./inspector { Inspector }
 import ./kitchen { Kitchen }
@@ -25,6 +26,7 @@ view Page() {
         <div class="notes"><BottomTray/><Inspector/></div>
       </div>
       <Windowsill/>
+      <Books/>
     </main>
     <dialog.ConfirmDialog/>
     <toasts.ToastList/>
