@@ -30,7 +30,8 @@ body {
 }
 
 .masthead,
-main {
+main,
+.room > footer {
   max-width: 1440px;
   margin-inline: auto;
 }
@@ -52,6 +53,26 @@ main {
 
 .masthead p {
   margin: 2px 0 0;
+  color: #c5d2c4;
+}
+
+/* These buttons stand against the dark wall. */
+:is(.masthead, .room > footer) button {
+  background: #ffffff1f;
+  color: var(--paper);
+}
+
+:is(.masthead, .room > footer) button:enabled:hover {
+  background: #ffffff33;
+}
+
+.room > footer {
+  display: flex;
+  flex-wrap: wrap;
+  gap: 8px 24px;
+  align-items: center;
+  justify-content: space-between;
+  margin-top: 24px;
   color: #c5d2c4;
 }
 

@@ -3,11 +3,29 @@ import widgets/dialog
 import widgets/toasts
 import ./books { Books }
 import ./calendar { Calendar }
+import ./game
+import ./inspection
 import ./inspector { Inspector }
 import ./kitchen { Kitchen }
+import ./plan
 import ./scene { Scene }
 import ./tray { BottomTray }
 import ./windowsill { Progress, Windowsill }
+
+fn start_over() {
+  game.pause()
+  detail = "This bin, its worms and its jars will be gone for good."
+  if await dialog.confirm(
+    "Start a new bin?",
+    detail: detail,
+    accept: "Start over",
+    is_destructive: true,
+  ) {
+    game.start_over()
+    plan.choose_recipe(0)
+    inspection.clear()
+  }
+}
 
 view Page() {
   <div class="room light">
@@ -28,6 +46,10 @@ view Page() {
       <Windowsill/>
       <Books/>
     </main>
+    <footer>
+      <p>"Your bin is saved in this browser, and no time passes while you're away."</p>
+      <button on.click={await start_over()}>"Start a new bin"</button>
+    </footer>
     <dialog.ConfirmDialog/>
     <toasts.ToastList/>
   </div>

@@ -20,13 +20,3 @@
 .today small {
   color: #c5d2c4;
 }
-
-button {
-  border-color: #ffffff38;
-  background: #ffffff14;
-  color: var(--paper);
-}
-
-button:enabled:hover {
-  background: #ffffff29;
-}

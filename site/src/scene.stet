@@ -37,13 +37,14 @@ fn press_key(event: KeyEvent) {
 pub view Scene() {
   var is_dragging_caddy = false
 
-  // A drag that ends over the soil isn't a click on a pocket.
-  var began_over_bin = false
-
   fn press(point: Point) {
-    @began_over_bin = is_over_bin(point)
-    @is_dragging_caddy = @began_over_bin
+    @is_dragging_caddy = is_over_bin(point)
     drag(point)
+  }
+
+  fn release(point: Point) {
+    if not @is_dragging_caddy { pick(point) }
+    @is_dragging_caddy = false
   }
 
   fn drag(point: Point) {
@@ -58,10 +59,9 @@ pub view Scene() {
       aria-label="The worm bin. Use the arrow keys to look at its pockets."
       tabindex="0"
       on.keydown={press_key(event)}
-      on.click={if not @began_over_bin { pick(point_of(event)) }}
       on.pointerdown={if event.button == 0 { press(point_of(event)) }}
       on.pointermove={drag(point_of(event))}
-      on.pointerup={@is_dragging_caddy = false}
+      on.pointerup={if event.button == 0 { release(point_of(event)) }}
       on.pointercancel={@is_dragging_caddy = false}
       on.mount={await painter.animate(element)}
     ></canvas>

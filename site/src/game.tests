@@ -1,0 +1,55 @@
+import json
+import test_tabs { css }
+import ./helpers { let_days_pass, open_bin, repaint }
+
+with test_tabs
+
+test "the bin, its date and its jars are still there after a reload" {
+  tab = open_bin()
+  helpers.serve(tab)
+  tab.click(css(".tray button"))
+  tab.click("Harvest anyway")
+  totals = tab.texts(css(".totals"))
+  tab.reload()
+  expect tab.texts(css(".today")) == ["3 Mar morning"] and tab.texts(css(".totals")) == totals
+  expect tab.count(css(".tag")) == 3 and tab.is_visible("Read jar 1")
+}
+
+test "a second tab follows the first, and both may wait at once without losing a dinner" {
+  first = open_bin()
+  second = open_bin()
+  second.click("Wait a week")
+  first.click("Serve 600 g")
+  let_days_pass(2)
+  expect second.texts(css(".tag"))[0] == "2 Mar Sunday roast"
+  expect second.texts(css(".today")) == first.texts(css(".today"))
+}
+
+test "a saved bin whose books don't balance is refused" {
+  var kept = menu.opening()
+  kept.tick()
+  honest = json.encode(kept)
+  forged = honest.replace(`"served":48000`, `"served":48001`)
+  for (text, today) in [(honest, "2 Mar afternoon"), (forged, "2 Mar morning")] {
+    tab = open_bin()
+    tab.store(:local, "worm-bin", text)
+    tab.reload()
+    expect tab.texts(css(".today")) == [today]
+    tab.close()
+  }
+}
+
+test "starting over asks first, and lasts" {
+  tab = open_bin()
+  helpers.serve(tab)
+  tab.click("2 Mar Sunday roast")
+  tab.click("Start a new bin")
+  tab.press("escape")
+  expect tab.count(css(".tag")) == 7
+  tab.click("Start a new bin")
+  tab.click("Start over")
+  repaint()
+  expect tab.count(css(".tag")) == 6 and tab.count(css(".key")) == 1
+  tab.reload()
+  expect tab.texts(css(".today")) == ["2 Mar morning"]
+}
