@@ -76,6 +76,10 @@ main,
   color: #c5d2c4;
 }
 
+.room > footer p {
+  margin: 0;
+}
+
 main {
   display: grid;
   grid-template-columns: minmax(0, 1fr);
@@ -190,4 +194,55 @@ dialog,
   font-weight: 700;
   font-variant-numeric: tabular-nums;
   white-space: nowrap;
+}
+
+/* On a tablet, the bin stays in view while the panels scroll beside it. */
+@media (width < 1120px) {
+  .room {
+    padding-bottom: 90px;
+  }
+
+  .toasts {
+    --toasts-inset: auto 10px 72px auto;
+  }
+
+  .bench {
+    grid-template: "stage tray" auto "stage kitchen" auto "stage inspector" 1fr / minmax(0, 1fr) 316px;
+  }
+
+  .notes {
+    display: contents;
+  }
+
+  .tray {
+    grid-area: tray;
+  }
+
+  .inspector {
+    grid-area: inspector;
+  }
+
+  .stage {
+    position: sticky;
+    top: 8px;
+  }
+}
+
+@media (width < 720px) {
+  .room {
+    padding-inline: 10px;
+  }
+
+  .masthead h1 {
+    font-size: 26px;
+  }
+
+  .bench {
+    grid-template: "stage" "inspector" "tray" "kitchen" / minmax(0, 1fr);
+    gap: 12px;
+  }
+
+  .stage {
+    position: static;
+  }
 }

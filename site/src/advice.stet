@@ -1,6 +1,6 @@
 // What a seasoned keeper would say to do next.
 import ./bin { Bin, ticks_per_day }
-import ./grid { layers_per_tray, most_layers }
+import ./grid { layers_per_tray }
 import ./survey { Survey }
 import ./words
 
@@ -27,11 +27,11 @@ pub fn advise(bin: Bin, survey: Survey) -> Text {
     return "Worms won't enter or eat in a bad pocket, so its food is rotting. Give it time to recover."
   }
 
-  if layers == most_layers and tray.worms > 0 {
+  if bin.room() == 0 and tray.worms > 0 {
     return "There's no room for another lure. Wait for a good moment, or accept a few stowaways."
   }
 
-  if layers < most_layers and bin.day() - bin.meals[bin.meals.size - 1].day >= days_between_meals {
+  if bin.room() > 0 and bin.day() - bin.meals[bin.meals.size - 1].day >= days_between_meals {
     return "The scent from upstairs is fading. Serve a dinner to draw the worms up."
   }
 

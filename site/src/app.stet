@@ -40,7 +40,7 @@ view Page() {
     <main>
       <div class="bench">
         <Kitchen/>
-        <section class="stage" aria-label="The bin"><Scene/></section>
+        <section id="stage" class="stage" aria-label="The bin"><Scene/></section>
         <div class="notes"><BottomTray/><Inspector/></div>
       </div>
       <Windowsill/>

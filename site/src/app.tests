@@ -1,4 +1,5 @@
 import test_tabs { css, open_tab, wait }
+import ./helpers { open_bin, serve }
 
 with test_tabs
 
@@ -33,4 +34,19 @@ test "Pause cuts a week short" {
   tab.click("Pause")
   wait(3s)
   expect tab.texts(css(".today")) == ["3 Mar evening"]
+}
+
+test "the page fits a phone, and serving brings the bin back into view" {
+  tab = open_bin()
+  tab.resize(360, 700)
+  serve(tab)
+  expect not tab.overflows_horizontally(css("html"))
+  expect -1.0 <= tab.bounding_box(css("#life")).y < 100.0
+  pause = tab.bounding_box("Pause")
+  expect pause.x + pause.width <= 360.0 and pause.y + pause.height <= 700.0
+}
+
+test "random clicks, typing and reloads break nothing" {
+  set_time_limit(120s)
+  open_bin().run_random_steps(60)
 }

@@ -70,9 +70,12 @@ pub fn Bin.survey(self) -> Survey {
   Survey(@span(), @scraps, @residents.filter(resident => resident.is_worm()).map(worm => worm.spot))
 }
 
+// How many more dinners fit before a tray has to come out.
+pub fn Bin.room(self) -> Size { @floor + most_layers - @meals.size }
+
 // Why this dinner can't be served now, if it can't.
 pub fn Bin.refusal(self, dinner: Dinner) -> Refusal? {
-  if @meals.size == @floor + most_layers { return :full }
+  if @room() == 0 { return :full }
   if @meals[@meals.size - 1].day == @day() { return :already_fed }
   if dinner.caddy.is_empty() { return :empty_caddy }
   none

@@ -20,3 +20,30 @@
 .today small {
   color: #c5d2c4;
 }
+
+/* On a small screen these stay under the thumb, wherever the page is scrolled to. */
+@media (width < 1120px) {
+  .calendar {
+    position: fixed;
+    inset: auto 0 0;
+    z-index: 5;
+    gap: 6px;
+    padding: 8px 10px;
+    background: #111d1af5;
+  }
+
+  .today {
+    flex: 1;
+    margin: 0;
+  }
+
+  .today b {
+    font-size: 20px;
+  }
+}
+
+@media (width < 720px) {
+  button:not(.icon) :global(svg) {
+    display: none;
+  }
+}

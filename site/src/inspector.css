@@ -40,3 +40,9 @@
 .key li {
   margin: 0;
 }
+
+@media (width < 720px) {
+  .key li:not(:last-child) {
+    display: none;
+  }
+}

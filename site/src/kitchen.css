@@ -2,6 +2,11 @@
   grid-area: kitchen;
 }
 
+.kitchen .room-left {
+  margin-top: -6px;
+  font-size: 13px;
+}
+
 .naming {
   display: grid;
   grid-template-columns: 1fr 1fr;

@@ -3,6 +3,7 @@ import browser
 import icons { Icon }
 import ./bin { Refusal }
 import ./dinner { handful }
+import ./game
 import ./grid { columns }
 import ./kinds { Kind }
 import ./menu
@@ -29,9 +30,18 @@ table explain(refusal: Refusal) -> Str {
   :full        => "All three trays are full. Harvest the bottom one to make room."
 }
 
+// On a phone the bin is above the form, and nobody should miss their dinner going in.
+fn submit() {
+  plan.serve()
+  if Window.matches_media("(width < 720px)") { Window.scroll_to("stage") }
+}
+
 pub view Kitchen() {
-  <form class="panel kitchen" aria-label="Tonight's dinner" on.submit={plan.serve()}>
+  <form class="panel kitchen" aria-label="Tonight's dinner" on.submit={submit()}>
     <h2>"Tonight's dinner"</h2>
+    <p class="room-left">
+      "The bin has room for " <b>{game.bin.room().with_noun("more dinner", "more dinners")}</b> "."
+    </p>
     <div class="naming">
       <label>
         "From the menu"
@@ -51,7 +61,8 @@ pub view Kitchen() {
         />
       </label>
     </div>
-    <ul class="caddy" aria-label="Handfuls of {words.grams(handful)}">
+    <h3 id="handfuls">"Scraps, in handfuls of {words.grams(handful)}"</h3>
+    <ul class="caddy" aria-labelledby="handfuls">
       for kind in Kind.all { <Handfuls kind={kind}/> }
     </ul>
     <label class="aim">

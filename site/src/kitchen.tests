@@ -46,7 +46,9 @@ test "the caddy holds sixteen handfuls, and an empty one can't be served" {
 
 test "a full bin takes no more" {
   tab = open_bin()
+  expect tab.texts(css(".room-left b")) == ["6 more dinners"]
   for _ in 0..6 { serve(tab) }
+  expect tab.texts(css(".room-left b")) == ["0 more dinners"]
   expect tab.is_disabled(css(".kitchen .primary"))
   expect tab.is_visible("All three trays are full. Harvest the bottom one to make room.")
 }

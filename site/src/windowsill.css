@@ -72,3 +72,14 @@ h2 {
 .sill button:hover {
   translate: 0 -4px;
 }
+
+@media (width < 720px) {
+  .progress {
+    flex: 1;
+  }
+
+  .sill {
+    gap: 10px;
+    padding-inline: 4px;
+  }
+}

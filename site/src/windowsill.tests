@@ -1,4 +1,6 @@
+import json
 import test_tabs { css, role }
+import ./bin { Bin }
 import ./helpers { open_bin }
 import ./menu
 
@@ -18,4 +20,36 @@ test "a harvested jar stands on the sill, feeds the tomato, and can be read agai
   expect tab.is_visible(role(:img, "A young tomato plant"))
   tab.click("Read jar 1")
   expect label.size >= 4 and tab.texts(css("dialog li")) == label
+}
+
+// Plays until the next harvest is the one that will ripen the tomatoes.
+fn nearly_won() -> Bin {
+  var played = menu.opening()
+  for day in 0..200 {
+    tray = played.bottom_tray()
+    if played.can_harvest() and (tray.stars() == 3 or played.room() == 0) {
+      if garden.compost_in(played.jars) + tray.compost() >= tomato_needs { break }
+      _ = played.harvest()
+    }
+
+    if day % 4 == 0 { played.serve(menu.dinners[day / 4 % 4], 2 + day / 4 % 2 * 3) }
+    for _ in 0..4 { played.tick() }
+  }
+
+  played
+}
+
+test "the jar that brings the compost to three kilos ripens the tomatoes" {
+  played = nearly_won()
+  tab = open_bin()
+  tab.store(:local, "worm-bin", json.encode(played))
+  expect tab.is_visible(role(:img, "A tomato plant with green fruit"))
+  tab.click(css(".tray .primary"))
+  news = "The tomatoes are ripe! It took {played.day() - 29} days"
+  expect tab.has_text(css("dialog"), news)
+  tab.click("Put it on the shelf")
+  expect tab.has_text(css(".story"), news)
+    and tab.is_visible(role(:img, "A tomato plant with ripe fruit"))
+  tab.click("Read jar 1")
+  expect not tab.has_text(css("dialog"), news)
 }
