@@ -16,7 +16,7 @@ pub fn advise(bin: Bin, survey: Survey) -> Text {
 
   if not bin.can_harvest() {
     needed = (layers_per_tray + 1 - layers).with_noun("more dinner", "more dinners")
-    return "There's no upstairs yet. Serve {needed} to start the next tray."
+    return "Upstairs is still empty. Serve {needed} to start filling it."
   }
 
   if tray.stars() == 3 {
@@ -24,7 +24,7 @@ pub fn advise(bin: Bin, survey: Survey) -> Text {
   }
 
   if not survey.climates.all(climate => climate.is_safe()) {
-    return "Worms won't enter or eat in a bad pocket, so its food is rotting. Give it time to recover."
+    return "Worms shun a bad pocket, so its food is rotting uneaten. Give it time to recover."
   }
 
   if bin.room() == 0 and tray.worms > 0 {

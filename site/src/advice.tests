@@ -32,11 +32,11 @@ test "the last cocoon hatches in the day before the date that's given" {
 test "a lone tray, a bad pocket and an empty bin each get their own advice" {
   var bin = menu.opening()
   _ = bin.harvest()
-  expect advice_for(bin) == "There's no upstairs yet. Serve 3 more dinners to start the next tray."
+  expect advice_for(bin) == "Upstairs is still empty. Serve 3 more dinners to start filling it."
 
   bin = menu.opening()
   bin.serve(menu.dinners[8], 2)
   for _ in 0..3 { pass_day(edit bin) }
-  expect advice_for(bin).starts_with("Worms won't enter")
+  expect advice_for(bin).starts_with("Worms shun")
   expect advice_for(Bin(menu.dinners[0], 0)).starts_with("No worms are left")
 }

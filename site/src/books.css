@@ -1,6 +1,15 @@
 .books {
   grid-template-columns: minmax(0, 1fr);
   padding: 18px;
+  --border: var(--rule);
+}
+
+.books :global(tr) {
+  --row-background: var(--paper);
+}
+
+.books :global(th) {
+  background: var(--paper);
 }
 
 .totals {

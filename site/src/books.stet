@@ -42,7 +42,7 @@ pub view Books() {
     data_table.column("dinner", "Dinner"),
     data_table.column("number", "Date"),
     data_table.column("served", "Served", numeric: true),
-    data_table.column("shares", "Now", sortable: false, has_data: false),
+    data_table.column("shares", "Now", sortable: false, width: 220, has_data: false),
   ] + Form.all.map(form => data_table.column(form.name, form.label, numeric: true))
   live table = data_table.table(
     @entries,

@@ -27,7 +27,6 @@ li {
 
 .bar {
   display: flex;
-  min-width: 120px;
   height: 12px;
   overflow: hidden;
   border-radius: 6px;

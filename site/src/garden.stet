@@ -21,7 +21,7 @@ pub fn victory(jars: [Harvest]) -> Text {
   days = jars[jars.size - 1].day - menu.opening_day
   stars = jars.sum(jar => jar.stars())
   lost = words.residents(jars.sum(jar => jar.worms), jars.sum(jar => jar.cocoons))
-  "The tomatoes are ripe! It took {days} days, you won {stars} of {3 * jars.size} stars, and {lost} left in the jars."
+  "The tomatoes are ripe! It took {days} days, you won {stars} of {3 * jars.size} stars, and {lost} went out with the compost."
 }
 
 fn jar_of(grams: Size) -> Harvest {
@@ -41,5 +41,5 @@ test "the score adds up the jars, and counts days from when the player took over
   first = Harvest { ..jar_of(2000), day: 40, worms: 2, cocoons: 1 }
   second = Harvest { ..jar_of(1000), day: menu.opening().day() + 50, worms: 3 }
   expect victory([first, second])
-    == "The tomatoes are ripe! It took 50 days, you won 3 of 6 stars, and 5 worms and 1 cocoon left in the jars."
+    == "The tomatoes are ripe! It took 50 days, you won 3 of 6 stars, and 5 worms and 1 cocoon went out with the compost."
 }

@@ -30,7 +30,7 @@ pub view Inspector() {
 
 view Key() {
   <ul class="key">
-    <li>"Worms go to whichever neighboring pocket has the best moisture, air and food."</li>
+    <li>"Worms tunnel from pocket to pocket, toward moisture, air and food."</li>
     <li>"The yellow beads are cocoons. They hatch where they lie, after {days_to_hatch} days."</li>
     <li>
       <b>"Pick a pocket"</b>

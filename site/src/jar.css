@@ -42,7 +42,7 @@
     radial-gradient(circle at 70% 20%, #b0825855 0.04em, transparent 0.07em) 0 0 / 0.79em 1.07em,
     radial-gradient(circle at 50% 70%, #0007 0.09em, transparent 0.12em) 0 0 / 0.97em 0.59em,
     radial-gradient(circle at 20% 30%, #0005 0.07em, transparent 0.1em) 0 0 / 0.61em 0.73em,
-    color-mix(in srgb, hsl(var(--hue) 50% 40%) 14%, #3b2417);
+    color-mix(in srgb, hsl(var(--hue) 50% 40%) 9%, #3d2717);
   box-shadow: inset 0 0.1em hsl(var(--hue) 45% 55% / 0.8);
 }
 
@@ -79,11 +79,17 @@
 .portrait {
   display: grid;
   flex: 1 0 190px;
-  place-items: center;
+  place-content: center;
+  justify-items: center;
+  gap: 12px;
   padding: 20px 0;
   border-radius: 10px;
   background: radial-gradient(#4b5137, var(--wall) 85%);
   font-size: 19px;
+}
+
+.plant {
+  width: 130px;
 }
 
 .words {
@@ -140,4 +146,18 @@ li::before {
 .weight {
   font-variant-numeric: tabular-nums;
   white-space: nowrap;
+}
+
+@media (width < 560px) {
+  .portrait {
+    grid-auto-flow: column;
+    align-items: end;
+    padding: 10px 0;
+    font-size: 12px;
+  }
+
+  .plant {
+    display: grid;
+    width: 94px;
+  }
 }

@@ -5,6 +5,7 @@ import ./garden
 import ./harvest { Harvest, Share }
 import ./picture/colors { meal_hue }
 import ./scrap { gram }
+import ./tomato { Tomato }
 import ./words
 
 // A jar looks full with this much in it.
@@ -38,13 +39,19 @@ view Stars(count: Size) {
   </span>
 }
 
-// `number` is the jar's place on the shelf, from 0.
+// `number` is the jar's place on the shelf, from 0. A click outside doesn't close the label, or
+// a double click on Harvest would whisk it away unread.
 pub view JarLabel(number: Size, on.close) {
   harvest = game.bin.jars.get(number) else return
 
-  <dialog.Dialog class="label" aria-label="Jar {number + 1}" on.close={on.close()}>
+  is_winner = garden.winning_jars(game.bin.jars)?.size == number + 1
+
+  <dialog.AlertDialog class="label" aria-label="Jar {number + 1}" on.close={on.close()}>
     <div class="sheet">
-      <div class="portrait"><Jar harvest={harvest}/></div>
+      <div class="portrait">
+        if is_winner { <div class="plant"><Tomato growth={1.0}/></div> }
+        <Jar harvest={harvest}/>
+      </div>
       <div class="words">
         <h2>"Jar {number + 1}: {words.grams(harvest.compost())} of compost"</h2>
         <p class="census">
@@ -53,8 +60,8 @@ pub view JarLabel(number: Size, on.close) {
           <b>{words.residents(harvest.worms, harvest.cocoons)}</b>
           " still in the tray, and {words.grams(harvest.unfinished)} of scraps unfinished."
         </p>
-        if garden.winning_jars(game.bin.jars) is some(jars) and jars.size == number + 1 {
-          <p class="verdict good">{garden.victory(jars)}</p>
+        if is_winner {
+          <p class="verdict good">{garden.victory(game.bin.jars[..number + 1])}</p>
         }
         <h3>"Made from"</h3>
         <ul>
@@ -65,7 +72,7 @@ pub view JarLabel(number: Size, on.close) {
         <button class="primary" on.click={on.close()}>"Put it on the shelf"</button>
       </div>
     </div>
-  </dialog.Dialog>
+  </dialog.AlertDialog>
 }
 
 view Ingredient(share: Share) {

@@ -44,7 +44,7 @@ test "three dinners empty the tray, and its jar names the dinners that it came f
   expect tab.is_visible("The bottom tray is empty and ripe.")
   expect tab.texts(css(".today")) == ["13 Mar evening"]
   expect tab.texts(css(".figure")) == ["0", "0", "90%"]
-  tab.click("Harvest 794 g")
+  tab.double_click("Harvest 794 g")
   expect tab.texts(css(".census")) == [
     "★★★ Harvested on 13 Mar, with 0 worms and 0 cocoons still in the tray, and 79 g of scraps unfinished.",
   ]

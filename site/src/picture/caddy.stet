@@ -38,12 +38,13 @@ pub fn draw_caddy(pen: Pen, strata: Strata, dinner: Dinner, x: F64, tilt: F64) {
 pub fn draw_heap_outline(pen: Pen, strata: Strata, dinner: Dinner, middle: F64) {
   reach = 2.5 * column_width
   peak = 10.0 + 3.2 * F64(dinner.caddy.size)
+  ground = strata.landing()
   pen.begin_path()
   for step in 0..=40 {
     offset = F64(step) / 20.0 - 1.0
     x = middle + offset * reach
     if glass_left <= x <= glass_right {
-      pen.line_to(x, strata.surface().y_at(x) - 3.0 - peak * (0.5 + 0.5 * (offset * pi).cos()))
+      pen.line_to(x, ground.y_at(x) - 3.0 - peak * (0.5 + 0.5 * (offset * pi).cos()))
     }
   }
 

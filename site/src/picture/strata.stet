@@ -14,8 +14,7 @@ pub const column_width = glass_width / F64(columns)
 // The stack stands on the sump at `ground`, and a wooden rail runs under each tray.
 pub const ground = 672.0
 pub const rail = 14.0
-const tallest_stack = 594.0
-const tallest_tray = 297.0
+const stack_height = 594.0
 
 pub data Point { x: F64, y: F64 }
 
@@ -54,8 +53,10 @@ pub data Strata { trays: List<Tray>, bands: List<Band> }
 
 pub fn Strata.new(survey: Survey) -> Strata {
   span = survey.span
-  count = (span.top - span.floor).ceil_div(layers_per_tray)
-  tray_height = min(tallest_tray, tallest_stack / F64(count))
+
+  // There's always an upstairs to see, and a tray for the next dinner if the bin has room for one.
+  count = ((span.top - span.floor) / layers_per_tray + 1).clamp(2, grid.trays)
+  tray_height = stack_height / F64(count)
   var strata = Strata { trays: [], bands: [] }
   for index in 0..count {
     base = ground - F64(index) * tray_height
@@ -66,13 +67,16 @@ pub fn Strata.new(survey: Survey) -> Strata {
     }
 
     strata.trays.push(tray)
-    strata.bands.append(fill_tray(tray, survey, is_pressed: index < count - 1))
+    is_pressed = index < count - 1 and span.top >= tray.first_layer + layers_per_tray
+    if tray.first_layer < span.top {
+      strata.bands.append(fill_tray(tray, survey, is_pressed: is_pressed))
+    }
   }
 
   strata
 }
 
-// A tray with another on top is pressed level. The top one has a surface of hills and hollows.
+// A full tray is pressed level by the one on top. Until then it has hills and hollows.
 fn fill_tray(tray: Tray, survey: Survey, is_pressed: Bool = false) -> List<Band> {
   last = min(survey.span.top, tray.first_layer + layers_per_tray)
   bulks = List.filled_by(last - tray.first_layer, index => {
@@ -108,6 +112,13 @@ fn bulk(survey: Survey, spot: Spot) -> F64 {
 pub fn Strata.band(self, layer: Int) -> read Band { @bands[layer - @bands[0].layer] }
 
 pub fn Strata.surface(self) -> read Edge { @bands[@bands.size - 1].top }
+
+// What the next dinner would land on, which may be the floor of an empty tray.
+pub fn Strata.landing(self) -> Edge {
+  next = @bands[@bands.size - 1].layer + 1
+  tray = @trays.first_where(tray => tray.first_layer == next) else return @surface()
+  level(tray.bottom)
+}
 
 // A place in a pocket. `across` and `up` go from 0 to 1, from its bottom left.
 pub fn Strata.point(self, spot: Spot, across: F64 = 0.5, up: F64 = 0.5) -> Point {
@@ -150,9 +161,8 @@ pub fn Strata.toward(self, goal: Strata, part: F64) -> Strata {
   })
 
   bands = goal.bands.map(band => {
-    base = if band.layer % layers_per_tray == 0 { level(summit - rail) } else { @surface() }
     now = @bands.first_where(other => other.layer == band.layer)
-      else Band { ..band, bottom: base, top: base }
+      else Band { ..band, bottom: @landing(), top: @landing() }
     Band {
       ..band,
       bottom: now.bottom.toward(band.bottom, part),

@@ -26,3 +26,16 @@ test "the largest heaps stay inside their trays" {
     expect strata.surface().ys.all(y => y > strata.trays[strata.trays.size - 1].top)
   }
 }
+
+test "once a tray is full, the next dinner lands on the floor of the one above" {
+  var bin = menu.opening()
+  for _ in 0..2 {
+    strata = Strata(bin.survey())
+    expect strata.trays.size == 2 and strata.landing() == strata.surface()
+    bin.serve(menu.dinners[0], 3)
+    for _ in 0..4 { bin.tick() }
+  }
+
+  full = Strata(bin.survey())
+  expect full.trays.size == 3 and full.landing().y_at(100.0) == full.trays[2].bottom
+}
