@@ -39,14 +39,13 @@ view Stars(count: Size) {
   </span>
 }
 
-// `number` is the jar's place on the shelf, from 0. A click outside doesn't close the label, or
-// a double click on Harvest would whisk it away unread.
+// `number` is the jar's place on the shelf, from 0.
 pub view JarLabel(number: Size, on.close) {
   harvest = game.bin.jars.get(number) else return
 
   is_winner = garden.winning_jars(game.bin.jars)?.size == number + 1
 
-  <dialog.AlertDialog class="label" aria-label="Jar {number + 1}" on.close={on.close()}>
+  <dialog.Dialog class="label" aria-label="Jar {number + 1}" on.close={on.close()}>
     <div class="sheet">
       <div class="portrait">
         if is_winner { <div class="plant"><Tomato growth={1.0}/></div> }
@@ -72,7 +71,7 @@ pub view JarLabel(number: Size, on.close) {
         <button class="primary" on.click={on.close()}>"Put it on the shelf"</button>
       </div>
     </div>
-  </dialog.AlertDialog>
+  </dialog.Dialog>
 }
 
 view Ingredient(share: Share) {
