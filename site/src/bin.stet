@@ -40,6 +40,7 @@ pub type Bin {
   claim every scrap in @scraps {
     every spot, _ in scrap.portions { @floor <= spot.layer < @meals.size }
   }
+  claim every scrap in @scraps { scrap.meal < @meals.size }
   // What the scraps' books put down as worm is just what the worms and cocoons weigh.
   claim @residents.sum(resident => resident.mass) == @scraps.sum(scrap => scrap.worm)
 
@@ -126,6 +127,7 @@ pub fn Bin.tick(edit self) {
 
 fn decay(edit scraps: List<Scrap>, survey: Survey) {
   claim scraps.size == old scraps.size
+  claim every index, scrap in scraps { scrap.meal == (old scraps)[index].meal }
   claim every index, scrap in scraps {
     every spot, _ in scrap.portions { (old scraps)[index].portions.has(spot) }
   }
@@ -210,12 +212,14 @@ pub fn Bin.can_harvest(self) -> Bool { @meals.size > @floor + layers_per_tray }
 pub fn Bin.harvest(edit self) -> Harvest {
   require @can_harvest()
   claim served_in(@scraps) == old served_in(@scraps)
-  spec tray = old @span().bottom_tray()
+  claim @floor == old @floor + layers_per_tray
   claim result == old @bottom_tray() and @jars == old @jars + [result]
+  claim result.worms
+    == (old @residents).count(resident => resident.spot.layer < @floor and resident.stage is :worm)
 
   // Nobody goes missing without being counted, and nobody upstairs is disturbed.
   claim result.worms + result.cocoons == old @residents.size - @residents.size
-  claim @residents == (old @residents).filter(resident => not tray.has(resident.spot))
+  claim @residents == (old @residents).filter(resident => resident.spot.layer >= @floor)
 
   report = @bottom_tray()
   lowest = @span().bottom_tray()
