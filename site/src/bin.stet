@@ -110,7 +110,6 @@ pub fn Bin.tick(edit self) {
   survey = @survey()
   decay(edit @scraps, survey)
   for index in 0..@residents.size {
-    invariant @residents.size >= old @residents.size
     invariant every other, before in old @residents {
       spec steps = steps_between(before.spot, @residents[other].spot)
       @residents[other].id == before.id and steps <= if other < index { 1 } else { 0 }

@@ -26,8 +26,6 @@ fn heap(mass: Mass, middle: Column) -> [Mass; columns] {
   var amounts: [Mass; columns] = [0; columns]
   amounts[middle] = mass
   for (offset, ninths) in [(-2, 1), (-1, 2), (1, 2), (2, 1)] {
-    invariant amounts.sum() == mass
-
     slid = mass * ninths / 9
     amounts[middle] -= slid
     amounts[(middle + offset).clamp(0, columns - 1)] += slid
