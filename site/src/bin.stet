@@ -142,6 +142,8 @@ fn decay(edit scraps: List<Scrap>, survey: Survey) {
 // One worm's tick. It eats where it is and casts where it goes, which is what mixes the layers.
 fn Bin.live(edit self, index: Size, survey: Survey) {
   require survey.span == @span()
+  spec start = old @residents[index].spot
+  claim if survey.climate(start).is_safe() { survey.climate(@residents[index].spot).is_safe() }
 
   worm = copy @residents[index]
   seed = noise.mix(@ticks, worm.id)

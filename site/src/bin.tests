@@ -105,3 +105,30 @@ test "whatever is served, the pockets and the jars hold what the books say" (tur
   expect fates.sum(fate => fate.compost)
     == jarred + bin.survey().pockets.sum(pocket => pocket.compost())
 }
+
+test "a worm with nothing to eat still drags old compost into the next layer" {
+  var bin = Bin(soup, 30)
+  while bin.fate_of(0).food > 0 { pass_days(edit bin, 5) }
+  bin.serve(soup, 3)
+  pass_days(edit bin, 3)
+  above = Span { floor: 1, top: 2 }
+  expect bin.scraps.sum(scrap => if scrap.meal == 0 { scrap.compost_in(above) } else { 0 }) >= 3000
+}
+
+test "a worm that's caught in a bad pocket doesn't eat, and leaves as soon as it can" {
+  var bin = Bin(Dinner { name: "Marmalade", caddy: List.filled(16, Kind.citrus) }, 40), caught = 0
+  for _ in 0..12 {
+    survey = bin.survey()
+    before = copy bin.residents
+    bin.tick()
+    for index, worm in before {
+      if survey.climate(worm.spot).is_safe() { continue }
+      caught += 1
+      after = bin.residents[index]
+      has_way_out = survey.span.neighbors(worm.spot).any(spot => survey.climate(spot).is_safe())
+      expect after.mass <= worm.mass and survey.climate(after.spot).is_safe() == has_way_out
+    }
+  }
+
+  expect caught > 0
+}

@@ -69,6 +69,12 @@ test "a tag shows what its dinner has become, and lights up the pockets that it'
     "Water {account.water} g",
   ]
 
+  whole = tab.bounding_box(css(".inspector .bar")).width
+  parts = tab.bounding_boxes(css(".inspector .bar span"))
+  for index, grams in [account.food, account.worm, account.compost, account.gas, account.water] {
+    expect (parts[index].width / whole).is_near(F64(grams) / 648.0, 0.005)
+  }
+
   repaint()
   expect sparks_seen(tab, Spot { layer: 3, column: 5 }) > 0
   expect sparks_seen(tab, Spot { layer: 0, column: 0 }) == 0

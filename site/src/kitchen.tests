@@ -82,3 +82,17 @@ test "the forecast's figures are for the chosen dinner in the chosen place" {
   expect tab.texts(css(".outlook dd"))
     == ["{worst.temperature} °C", "pH {worst.ph / 10}.{worst.ph % 10}", "{worst.air}%"]
 }
+
+test "a dinner lands where it was aimed" {
+  tab = open_bin()
+  tab.type("Where to heap it", "7")
+  tab.click("Serve 600 g")
+  tab.click("Pause")
+  tab.focus(css("#life"))
+  tab.press("right")
+  expect tab.texts(css(".contents li")) == ["Sunday roast 6 g"]
+
+  // Against the wall, one pocket takes six ninths of the heap, on top of its 6 g of bedding.
+  for _ in 0..7 { tab.press("right") }
+  expect tab.texts(css(".contents li")) == ["Sunday roast 406 g"]
+}

@@ -57,4 +57,11 @@ test "three dinners empty the tray, and its jar names the dinners that it came f
     "Green omelette 7 Feb 133 g",
     "Pizza night 22 Feb 5 g",
   ]
+
+  // The stripes are in the order of the dinners, in a jar that holds 1,100 g.
+  stripes = tab.bounding_boxes(css("dialog .stripe"))
+  full = tab.bounding_box(css("dialog .glass")).height * 0.964
+  for index, grams in [184.0, 133.0, 200.0, 273.0] {
+    expect (stripes[index].height / full).is_near(grams / 1100.0, 0.01)
+  }
 }
