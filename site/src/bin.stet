@@ -8,12 +8,14 @@ import ./harvest { Harvest }
 import ./noise
 import ./resident { Resident, cocoon_mass, full_grown }
 import ./scrap { Exit, Fate, Mass, Scrap }
-import ./survey { Survey }
+import ./survey { Morsel, Survey }
 
 pub const ticks_per_day = 4
 pub const days_to_hatch = 12
 
-// Worms lay less and less as the colony nears this size.
+// With the bin to itself, a well-fed adult lays about this often. It lays less and less as the
+// colony nears the size that's `crowded`.
+const ticks_per_cocoon = 70
 const crowded = 140
 
 // How much old compost clings to a worm as it changes layers, in milligrams.
@@ -155,9 +157,8 @@ fn Bin.live(edit self, index: Size, survey: Survey) {
   next = if is_resting { here } else { choice.choose(survey, here, seed) }
 
   var growth = 0
-  if is_safe
-      and pocket.pick(seed, morsel => morsel.portion.soft * (2 + morsel.kind.lure)) is some(meal) {
-    growth = @scraps[meal].digest(here, next, worm.appetite(), max(0, full_grown - worm.mass))
+  if is_safe and pocket.pick(seed, temptation) is some(eaten) {
+    growth = @scraps[eaten].digest(here, next, worm.appetite(), max(0, full_grown - worm.mass))
   }
 
   if next.layer != here.layer
@@ -169,10 +170,13 @@ fn Bin.live(edit self, index: Size, survey: Survey) {
   take_from_worms(edit @scraps, worm.breath(), :breath)
 
   is_thriving = is_safe and worm.is_adult() and pocket.soft() >= 2 * worm.appetite()
-  if is_thriving and noise.roll(seed, 11, 70 * crowded) < crowded - @residents.size {
+  if is_thriving and noise.roll(seed, 11, ticks_per_cocoon * crowded) < crowded - @residents.size {
     @lay(index, here)
   }
 }
+
+// Worms favor what lures them, but will eat anything that's soft.
+fn temptation(morsel: Morsel) -> Int { morsel.portion.soft * (2 + morsel.kind.lure) }
 
 fn Bin.lay(edit self, parent: Size, spot: Spot) {
   require @span().has(spot)
