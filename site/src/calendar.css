@@ -29,7 +29,7 @@
     z-index: 5;
     gap: 6px;
     padding: 8px 10px;
-    background: #111d1af5;
+    background: #111d1a;
   }
 
   .today {
