@@ -1,5 +1,5 @@
 // A fate in whole grams, as the page shows it.
-import ./scrap { Fate, Mass, gram }
+import ./scrap { Fate, gram, nearest_gram }
 
 pub table Form | label: Str | color: Literal {
   food         | "Food"     | "#e8913a"
@@ -23,8 +23,6 @@ pub fn Account.grams(self, form: Form) -> Int {
   }
 }
 
-fn rounded(mass: Mass) -> Int { (mass + gram / 2) / gram }
-
 // Rounding each figure by itself could make a row add up to a gram more or less than was served.
 // So this rounds the running totals, and takes their differences.
 pub fn Account.new(fate: Fate) -> Account {
@@ -35,16 +33,16 @@ pub fn Account.new(fate: Fate) -> Account {
   claim (result.gas * gram - fate.gas).abs() < gram
   claim (result.water * gram - fate.water).abs() < gram
 
-  to_food = rounded(fate.food)
-  to_worm = rounded(fate.food + fate.worm)
-  to_compost = rounded(fate.food + fate.worm + fate.compost)
-  to_gas = rounded(fate.total() - fate.water)
+  to_food = nearest_gram(fate.food)
+  to_worm = nearest_gram(fate.food + fate.worm)
+  to_compost = nearest_gram(fate.food + fate.worm + fate.compost)
+  to_gas = nearest_gram(fate.total() - fate.water)
   Account {
     food: to_food,
     worm: to_worm - to_food,
     compost: to_compost - to_worm,
     gas: to_gas - to_compost,
-    water: rounded(fate.total()) - to_gas,
+    water: nearest_gram(fate.total()) - to_gas,
   }
 }
 

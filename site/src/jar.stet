@@ -2,7 +2,8 @@
 import widgets/dialog
 import ./game
 import ./garden
-import ./harvest { Harvest, Share }
+import ./harvest { Harvest }
+import ./label { Line }
 import ./picture/colors { meal_hue }
 import ./scrap { gram }
 import ./tomato { Tomato }
@@ -64,8 +65,8 @@ pub view JarLabel(number: Size, on.close) {
         }
         <h3>"Made from"</h3>
         <ul>
-          for share in harvest.shares.sorted_by(share => -share.compost) key share.meal {
-            <Ingredient share={share}/>
+          for line in label.lines(harvest) key line.share.meal {
+            <Ingredient line={line}/>
           }
         </ul>
         <button class="primary" on.click={on.close()}>"Put it on the shelf"</button>
@@ -74,14 +75,12 @@ pub view JarLabel(number: Size, on.close) {
   </dialog.Dialog>
 }
 
-view Ingredient(share: Share) {
-  meal = game.bin.meals.get(share.meal) else return
+view Ingredient(line: Line) {
+  meal = game.bin.meals.get(line.share.meal) else return
 
-  <li style.--hue={meal_hue(share.meal)}>
+  <li style.--hue={meal_hue(line.share.meal)}>
     <span class="name">"{meal.name} " <small>{words.date(meal.day)}</small></span>
     " "
-    <span class="weight">
-      if share.compost < gram / 2 { "a trace" } else { {words.grams(share.compost)} }
-    </span>
+    <span class="weight">{line.weight()}</span>
   </li>
 }

@@ -10,6 +10,13 @@ pub type Mass = Int where it >= 0
 
 pub const gram = 1000
 
+// Half a gram rounds up.
+pub fn nearest_gram(mass: Mass) -> Int {
+  claim -500 < result * 1000 - mass <= 500
+
+  (mass + gram / 2) / gram
+}
+
 // The share of a mouthful that a worm casts as compost, and the share that microbes leave of what
 // they rot. Feeding worms makes far more compost than feeding microbes.
 const cast_percent = 52

@@ -28,6 +28,15 @@ test "an early harvest asks first, and then reports just who was left in the tra
   expect tab.is_disabled(css(".tray button"))
 }
 
+// The tray has 266.618, 199.667, 183.393, 130.959 and 4.792 g. Rounded one by one, they'd make 786.
+test "the lines of a label add up to its heading" {
+  tab = open_bin()
+  tab.click("Harvest 785 g")
+  tab.click("Harvest anyway")
+  expect tab.texts(css("dialog h2")) == ["Jar 1: 785 g of compost"]
+  expect tab.texts(css("dialog .weight")) == ["266 g", "200 g", "183 g", "131 g", "5 g"]
+}
+
 test "time stops while the question is open, and the tray stays if the answer is no" {
   tab = open_bin()
   tab.click("Wait a week")
@@ -55,7 +64,7 @@ test "three dinners empty the tray, and its jar names the dinners that it came f
     "Stir-fry 12 Feb 200 g",
     "Potato soup 1 Feb 184 g",
     "Green omelette 7 Feb 133 g",
-    "Pizza night 22 Feb 5 g",
+    "Pizza night 22 Feb 4 g",
   ]
 
   // The stripes are in the order of the dinners, in a jar that holds 1,100 g.

@@ -1,6 +1,6 @@
 // How dates and weights are written.
 import time
-import ./scrap { Mass, gram }
+import ./scrap { Mass, nearest_gram }
 
 const months = ["Jan", "Feb", "Mar", "Apr", "May", "Jun", "Jul", "Aug", "Sep", "Oct", "Nov", "Dec"]
 const first_day = time.Date { year: 2027, month: 2, day: 1 }
@@ -12,7 +12,7 @@ pub fn date(day: Size) -> Text {
 }
 
 // A weight to the nearest gram, such as "1,250 g".
-pub fn grams(mass: Mass) -> Text { "{((mass + gram / 2) / gram).with_commas()} g" }
+pub fn grams(mass: Mass) -> Text { "{nearest_gram(mass).with_commas()} g" }
 
 pub fn tenths(count: Int) -> Text { (F64(count) / 10.0).to_fixed(1) }
 
