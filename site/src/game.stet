@@ -4,6 +4,7 @@ import widgets/toasts
 import ./bin as bins { Bin, ticks_per_day }
 import ./dinner { Dinner }
 import ./grid { Column }
+import ./harvest as harvests { Harvest }
 import ./menu
 
 const tick_length = 300ms
@@ -44,9 +45,10 @@ pub fn serve(dinner: Dinner, middle: Column) {
   @ticks_to_wait = max(@ticks_to_wait, ticks_per_day)
 }
 
-// Returns the new jar's place on the shelf.
-pub fn harvest() -> Size? {
-  if not @bin.can_harvest() { return none }
+// Returns the new jar's place on the shelf. `agreed` is the tray as the player saw it, and if
+// another tab has changed it since, nothing is harvested.
+pub fn harvest(agreed: Harvest) -> Size? {
+  if not @bin.can_harvest() or @bin.bottom_tray() != agreed { return none }
   _ = @bin.harvest()
   save()
   @bin.jars.size - 1

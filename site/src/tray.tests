@@ -1,5 +1,7 @@
-import test_tabs { css }
-import ./helpers { coax_everyone_up, let_days_pass, open_bin }
+import json
+import test_tabs { BrowserTab, css }
+import ./bin { Bin }
+import ./helpers { coax_everyone_up, let_days_pass, open_bin, repaint }
 import ./menu
 
 with test_tabs
@@ -44,6 +46,75 @@ test "time stops while the question is open, and the tray stays if the answer is
   let_days_pass(2)
   tab.click("Leave it")
   expect tab.texts(css(".today")) == ["2 Mar morning"] and tab.count(css(".tag")) == 6
+}
+
+fn open_saved(saved: Bin) -> BrowserTab {
+  tab = open_bin()
+  tab.store(:local, "worm-bin", json.encode(saved))
+  tab
+}
+
+// Plays games with a dinner every few days, until the bottom tray is as wanted.
+fn play_until(is_wanted: fn(Harvest) -> Bool) -> Bin {
+  for ticks_apart in [16, 12, 20, 8] {
+    var played = menu.opening()
+    for tick in 0..300 {
+      if played.can_harvest() {
+        if is_wanted(played.bottom_tray()) { return played }
+        if played.room() == 0 { _ = played.harvest() }
+      }
+
+      if tick % ticks_apart == 0 { played.serve(menu.dinners[tick / ticks_apart % 4], 2) }
+      played.tick()
+    }
+  }
+
+  panic("no such tray came up")
+}
+
+fn expect_question(saved: Bin, detail: Str) {
+  tab = open_saved(saved)
+  tab.click(css(".tray button"))
+  expect tab.is_visible("Harvest this tray already?") and tab.is_visible(detail)
+  tab.click("Leave it")
+  expect tab.count(css(".sill button")) == saved.jars.size
+  repaint()
+  tab.click(css(".tray button"))
+  tab.click("Harvest anyway")
+  expect tab.texts(css(".census .stars")) == ["★★☆"]
+  expect tab.count(css(".sill button")) == saved.jars.size + 1
+}
+
+test "one cocoon in a ripe tray is enough to ask first" {
+  saved = play_until(tray => tray.worms == 0 and tray.cocoons == 1 and tray.is_ripe())
+  expect_question(saved, "0 worms and 1 cocoon would leave the bin with it, for good.")
+}
+
+test "one worm in a ripe tray is enough to ask first" {
+  saved = play_until(tray => tray.worms == 1 and tray.cocoons == 0 and tray.is_ripe())
+  expect_question(saved, "1 worm and 0 cocoons would leave the bin with it, for good.")
+}
+
+test "an empty tray that isn't quite ripe asks first too" {
+  saved = play_until(tray => tray.worms == 0 and tray.cocoons == 0 and tray.ripeness() == 89)
+  expect_question(saved, "Nobody is in it, but it's only 89% compost.")
+}
+
+test "a yes to one tray doesn't harvest the next, if another tab takes the first meanwhile" {
+  set_time_limit(120s)
+  var saved = menu.opening()
+  for _ in 0..3 {
+    saved.serve(menu.dinners[0], 2)
+    for _ in 0..4 { saved.tick() }
+  }
+
+  first = open_saved(saved)
+  second = open_bin()
+  for tab in [first, second] { tab.click(css(".tray button")) }
+  second.click("Harvest anyway")
+  first.click("Harvest anyway")
+  expect first.count(css(".sill button")) == 1 and first.count(css(".tag")) == 5
+  expect first.is_visible("The tray changed in another tab, so it wasn't harvested here.")
 }
 
 test "three dinners empty the tray, and its jar names the dinners that it came from" {
