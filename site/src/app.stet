@@ -1,6 +1,7 @@
 // The page: a kitchen on the left, the bin in the middle, and what's going on in it on the right.
 import widgets/dialog
 import widgets/toasts
+import ./bin { Bin }
 import ./books { Books }
 import ./calendar { Calendar }
 import ./game
@@ -9,8 +10,17 @@ import ./inspector { Inspector }
 import ./kitchen { Kitchen }
 import ./plan
 import ./scene { Scene }
-import ./tray { BottomTray }
+import ./tray { BottomTray, confirm_early }
 import ./windowsill { Progress, Windowsill }
+
+// Neither of these can be undone, so no handler or task does them without asking.
+claim before Bin.harvest(harvested) {
+  spec taken = harvested.bottom_tray()
+  (taken.worms == 0 and taken.cocoons == 0 and taken.is_ripe())
+    or confirm_early(tray: taken) returned true
+}
+
+claim before game.start_over() { dialog.confirm returned true }
 
 fn start_over() {
   game.pause()

@@ -26,12 +26,20 @@ pub fn Harvest.ripeness(self) -> Percent {
   if @unfinished == 0 { 100 } else { 100 * @compost() / (@compost() + @unfinished) }
 }
 
-pub fn Harvest.is_ripe(self) -> Bool { @ripeness() >= ripe_percent }
+pub fn Harvest.is_ripe(self) -> Bool {
+  claim result == (100 * @compost() >= 90 * (@compost() + @unfinished))
+
+  @ripeness() >= ripe_percent
+}
 
 pub fn Harvest.is_vacant(self) -> Bool { @worms == 0 and @cocoons == 0 }
 
 // There's a star each for no worms, no cocoons and ripe compost.
-pub fn Harvest.stars(self) -> Size { [@worms == 0, @cocoons == 0, @is_ripe()].count(won => won) }
+pub fn Harvest.stars(self) -> Size {
+  claim result == 3 - min(@worms, 1) - min(@cocoons, 1) - if @is_ripe() { 0 } else { 1 }
+
+  [@worms == 0, @cocoons == 0, @is_ripe()].count(won => won)
+}
 
 pub spec fn compost_from(meal: Int, scraps: [Scrap], tray: Span) -> Int {
   scraps.sum(scrap => if scrap.meal == meal { scrap.compost_in(tray) } else { 0 })

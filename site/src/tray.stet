@@ -55,7 +55,9 @@ pub view BottomTray() {
   if @fresh_jar is some(number) { <JarLabel number={number} on.close={@fresh_jar = none}/> }
 }
 
-fn confirm_early(tray: Harvest) -> Bool {
+pub fn confirm_early(tray: Harvest) -> Bool {
+  claim if result { dialog.confirm returned true }
+
   detail = if tray.is_vacant() {
     "Nobody is in it, but it's only {tray.ripeness()}% compost."
   } else {
