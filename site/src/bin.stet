@@ -100,6 +100,20 @@ pub fn Bin.serve(edit self, dinner: Dinner, middle: Column) {
 
 spec fn served_in(scraps: [Scrap]) -> Int { scraps.sum(scrap => scrap.served) }
 
+// A toss of a coin, which is new for each worm at each tick.
+spec fn tosses_rest(tick: Size, worm: Resident) -> Bool {
+  noise.roll(noise.mix(tick, worm.id), 10, 2) == 0
+}
+
+// A worm goes where it chooses. Only one that's safe may rest instead, and only by the toss.
+spec fn goes_well(survey: Survey, tick: Size, worm: Resident, next: Spot) -> Bool {
+  if survey.climate(worm.spot).is_safe() and tosses_rest(tick, worm) {
+    next == worm.spot
+  } else {
+    choice.is_good_choice(survey, worm.spot, next)
+  }
+}
+
 // A quarter of a day. Everyone goes by the climate as it was when the tick began.
 pub fn Bin.tick(edit self) {
   // Time takes no scrap off the books, and nobody vanishes or jumps.
@@ -109,9 +123,25 @@ pub fn Bin.tick(edit self) {
     @residents[index].id == before.id and steps_between(before.spot, @residents[index].spot) <= 1
   }
 
+  claim every index, before in old @residents {
+    if before.stage is :worm {
+      goes_well(old @survey(), old @ticks, before, @residents[index].spot)
+    }
+  }
+
   survey = @survey()
   decay(edit @scraps, survey)
   for index in 0..@residents.size {
+    invariant every other, before in old @residents {
+      if other >= index { @residents[other] == before }
+    }
+
+    invariant every other, before in old @residents {
+      if other < index and before.stage is :worm {
+        goes_well(survey, @ticks, before, @residents[other].spot)
+      }
+    }
+
     invariant every other, before in old @residents {
       spec steps = steps_between(before.spot, @residents[other].spot)
       @residents[other].id == before.id and steps <= if other < index { 1 } else { 0 }
@@ -146,6 +176,9 @@ fn Bin.live(edit self, index: Size, survey: Survey) {
   require survey.span == @span()
   spec start = old @residents[index].spot
   claim if survey.climate(start).is_safe() { survey.climate(@residents[index].spot).is_safe() }
+  claim goes_well(survey, @ticks, old @residents[index], @residents[index].spot)
+  claim @ticks == old @ticks and @residents.size >= old @residents.size
+  claim every other, before in old @residents { other == index or @residents[other] == before }
 
   worm = copy @residents[index]
   seed = noise.mix(@ticks, worm.id)

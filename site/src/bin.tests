@@ -132,3 +132,25 @@ test "a worm that's caught in a bad pocket doesn't eat, and leaves as soon as it
 
   expect caught > 0
 }
+
+// The proof says that a safe worm chooses unless it tosses a rest, and not that the coin is fair.
+test "a safe worm with a clearly better pocket next door moves about half the time" {
+  var bin = Bin(soup, 40), moves = [0; 40], chances = [0; 40]
+  for tick in 1..48 * ticks_per_day {
+    if tick % 16 == 0 { bin.serve(soup, 1 + tick / 16 % 2 * 5) }
+    survey = bin.survey()
+    founders = copy bin.residents[..40]
+    bin.tick()
+    for id, worm in founders {
+      here = survey.climate(worm.spot)
+      is_tempted = survey.span.neighbors(worm.spot)
+        .any(spot => survey.climate(spot).comfort() > here.comfort() + 40)
+      if not (here.is_safe() and is_tempted) { continue }
+      chances[id] += 1
+      if bin.residents[id].spot != worm.spot { moves[id] += 1 }
+    }
+  }
+
+  expect chances.sum() > 1000 and 46 <= 100 * moves.sum() / chances.sum() < 54
+  for id in 0..40 { expect 0 < moves[id] < chances[id] }
+}

@@ -7,20 +7,24 @@ import ./survey { Survey }
 // Worms aren't perfect judges. One may misjudge a pocket by up to this much comfort, out of 1000.
 const whim = 40
 
+// Whether a worm at `here` did well to pick `chosen`. The 40 is README.md's, and is written out so
+// that a larger `whim` breaks the proof.
+pub spec fn is_good_choice(survey: Survey, here: Spot, chosen: Spot) -> Bool {
+  picked = survey.climate(chosen)
+  survey.span.has(chosen) and steps_between(here, chosen) <= 1 and every other: Spot {
+    if survey.span.has(other) and steps_between(here, other) <= 1 {
+      survey.climate(other).comfort() <= picked.comfort() + 40
+        // No meal is so tempting that a worm would go into harm for it, or stay there with a way
+        // out.
+        and if survey.climate(other).is_safe() { picked.is_safe() }
+    }
+  }
+}
+
 // The pocket that a worm at `here` likes best, out of its own and the ones next to it.
 pub fn choose(survey: Survey, here: Spot, seed: Int) -> Spot {
   require survey.span.has(here)
-  spec nearby = survey.span.neighbors(here)
-  spec chosen = survey.climate(result)
-  claim survey.span.has(result) and steps_between(here, result) <= 1
-  claim survey.climate(here).comfort() <= chosen.comfort() + whim
-  claim every other in nearby { survey.climate(other).comfort() <= chosen.comfort() + whim }
-
-  // No meal is so tempting that a worm would go into harm for it, or stay there with a way out.
-  claim if survey.climate(here).is_safe() { chosen.is_safe() }
-  claim every other in nearby {
-    if survey.climate(other).is_safe() { chosen.is_safe() }
-  }
+  claim is_good_choice(survey, here, result)
 
   var best = here, best_score = judge(survey.climate(here), seed, 0)
   neighbors = survey.span.neighbors(here)

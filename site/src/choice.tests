@@ -33,3 +33,8 @@ test "a worm can't jump to a better pocket that isn't next to it" {
   far = Spot { layer: 2, column: 4 }
   expect not choices(far, Climate { ..plain, food: 100 }).has(far)
 }
+
+test "a whim can pass over a pocket that's a little better, but not one that's over 40 better" {
+  expect choices(above, Climate { ..plain, food: 24 }).size == 5
+  expect choices(above, Climate { ..plain, food: 27, air: 63 }) == Set.of([above])
+}

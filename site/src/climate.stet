@@ -41,6 +41,10 @@ pub fn Climate.is_safe(self) -> Bool {
 
 // A safe pocket scores from 0 to 1000. One that's in trouble scores far below any safe one.
 pub fn Climate.comfort(self) -> Int {
+  claim if @is_safe() { 0 <= result <= 1000 } else { result <= -1000 }
+  claim (result == 1000)
+    == (@is_safe() and @food == 100 and @air == 100 and @moisture == ideal_moisture)
+
   dampness = 100 - (@moisture - ideal_moisture).abs()
   score = 5 * @food + 3 * dampness + 2 * @air
   if @is_safe() { score } else { score - 2000 }
