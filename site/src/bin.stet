@@ -78,6 +78,9 @@ pub fn Bin.room(self) -> Size { @floor + most_layers - @meals.size }
 
 // Why this dinner can't be served now, if it can't.
 pub fn Bin.refusal(self, dinner: Dinner) -> Refusal? {
+  spec is_fed = @meals[@meals.size - 1].day == @ticks / 4
+  claim (result is none) == (@meals.size - @floor < 12 and not is_fed and dinner.caddy.size > 0)
+
   if @room() == 0 { return :full }
   if @meals[@meals.size - 1].day == @day() { return :already_fed }
   if dinner.caddy.is_empty() { return :empty_caddy }
@@ -114,6 +117,20 @@ spec fn goes_well(survey: Survey, tick: Size, worm: Resident, next: Spot) -> Boo
   }
 }
 
+// A cocoon lies where it was laid until it's due, and a worm stays a worm.
+spec fn ages_well(tick: Size, before: Resident, after: Resident) -> Bool {
+  match before.stage {
+    :cocoon(due) => after.spot == before.spot
+      and after.stage == if tick < due { before.stage } else { :worm }
+    :worm => after.stage == :worm
+  }
+}
+
+// Twelve days are 48 ticks.
+spec fn is_newly_laid(tick: Size, resident: Resident) -> Bool {
+  resident.stage is :cocoon(due) and due == tick + 48
+}
+
 // A quarter of a day. Everyone goes by the climate as it was when the tick began.
 pub fn Bin.tick(edit self) {
   // Time takes no scrap off the books, and nobody vanishes or jumps.
@@ -129,9 +146,26 @@ pub fn Bin.tick(edit self) {
     }
   }
 
+  claim @ticks == old @ticks + 1
+  claim every index, before in old @residents { ages_well(old @ticks, before, @residents[index]) }
+  claim every index in old @residents.size..@residents.size {
+    is_newly_laid(old @ticks, @residents[index])
+  }
+
+  claim @residents.size <= max(old @residents.size, 140)
+
   survey = @survey()
   decay(edit @scraps, survey)
   for index in 0..@residents.size {
+    invariant every other, before in old @residents {
+      if other < index { ages_well(@ticks, before, @residents[other]) }
+    }
+
+    invariant every other in old @residents.size..@residents.size {
+      is_newly_laid(@ticks, @residents[other])
+    }
+
+    invariant @residents.size <= max(old @residents.size, 140)
     invariant every other, before in old @residents {
       if other >= index { @residents[other] == before }
     }
@@ -177,7 +211,13 @@ fn Bin.live(edit self, index: Size, survey: Survey) {
   spec start = old @residents[index].spot
   claim if survey.climate(start).is_safe() { survey.climate(@residents[index].spot).is_safe() }
   claim goes_well(survey, @ticks, old @residents[index], @residents[index].spot)
-  claim @ticks == old @ticks and @residents.size >= old @residents.size
+  claim @ticks == old @ticks
+    and old @residents.size <= @residents.size <= max(old @residents.size, 140)
+  claim @residents[index].stage == old @residents[index].stage
+  claim every other in old @residents.size..@residents.size {
+    is_newly_laid(@ticks, @residents[other])
+  }
+
   claim every other, before in old @residents { other == index or @residents[other] == before }
 
   worm = copy @residents[index]
