@@ -4,7 +4,7 @@ import ./choice
 import ./climate { room_temperature }
 import ./dinner { Dinner, bedding, handful }
 import ./grid { Column, Span, Spot, columns, layers_per_tray, most_layers, steps_between }
-import ./harvest { Harvest }
+import ./harvest { Harvest, compost_from }
 import ./noise
 import ./resident { Resident, cocoon_mass, full_grown }
 import ./scrap { Exit, Fate, Mass, Scrap }
@@ -290,10 +290,18 @@ pub fn Bin.can_harvest(self) -> Bool { @meals.size > @floor + layers_per_tray }
 pub fn Bin.harvest(edit self) -> Harvest {
   require @can_harvest()
   claim served_in(@scraps) == old served_in(@scraps)
-  claim @floor == old @floor + layers_per_tray
+  claim @floor == old @floor + 4
   claim result == old @bottom_tray() and @jars == old @jars + [result]
   claim result.worms
     == (old @residents).count(resident => resident.spot.layer < @floor and resident.stage is :worm)
+
+  // The jar has all the compost of the lowest four layers, and each dinner's is put down to it.
+  spec tray = Span { floor: old @floor, top: old @floor + 4 }
+  claim result.shares.sum(share => share.compost)
+    == (old @scraps).sum(scrap => scrap.compost_lying_in(tray))
+  claim every share in result.shares {
+    share.compost == compost_from(share.meal, old @scraps, tray)
+  }
 
   // Nobody goes missing without being counted, and nobody upstairs is disturbed.
   claim result.worms + result.cocoons == old @residents.size - @residents.size

@@ -42,7 +42,7 @@ pub fn Harvest.stars(self) -> Size {
 }
 
 pub spec fn compost_from(meal: Int, scraps: [Scrap], tray: Span) -> Int {
-  scraps.sum(scrap => if scrap.meal == meal { scrap.compost_in(tray) } else { 0 })
+  scraps.sum(scrap => if scrap.meal == meal { scrap.compost_lying_in(tray) } else { 0 })
 }
 
 // `meals` is how many have been served. Any of them may be on the label, since worms carry compost
@@ -67,6 +67,10 @@ pub fn Harvest.new(
       == if compost_from(meal, scraps, tray) > 0 { 1 } else { 0 }
   }
 
+  claim result.unfinished == scraps.sum(scrap => scrap.food_lying_in(tray))
+  claim result.shares.sum(share => share.compost)
+    == scraps.sum(scrap => if scrap.meal < meals { scrap.compost_lying_in(tray) } else { 0 })
+
   var worms = 0, cocoons = 0
   for resident in residents {
     if not tray.has(resident.spot) { continue }
@@ -76,12 +80,20 @@ pub fn Harvest.new(
   var shares = List<Share>()
   for meal in 0..meals {
     invariant every share in shares { share.meal < meal }
+    invariant shares.sum(share => share.compost)
+      == scraps.sum(scrap => if scrap.meal < meal { scrap.compost_lying_in(tray) } else { 0 })
     invariant every done in 0..meal {
       shares.count(share => share.meal == done)
         == if compost_from(done, scraps, tray) > 0 { 1 } else { 0 }
     }
 
     compost = scraps.sum(scrap => if scrap.meal == meal { scrap.compost_in(tray) } else { 0 })
+    proof sum_same(
+      scraps,
+      scrap => if scrap.meal == meal { scrap.compost_in(tray) } else { 0 },
+      scrap => if scrap.meal == meal { scrap.compost_lying_in(tray) } else { 0 },
+    )
+    prove compost == compost_from(meal, scraps, tray)
     if compost > 0 { shares.push(Share { meal, compost }) }
   }
 

@@ -94,11 +94,33 @@ pub fn Scrap.new(kind: Kind, meal: Size, amounts: [Mass; columns]) -> Scrap {
 
 pub fn Scrap.portion_at(self, spot: Spot) -> Portion { @portions.get(spot) else Portion {} }
 
+pub spec fn Scrap.compost_lying_in(self, tray: Span) -> Int {
+  @portions.entry_list()
+    .sum((MapEntry { key: spot, value: portion }) => if tray.floor <= spot.layer < tray.top {
+      portion.compost
+    } else {
+      0
+    })
+}
+
+pub spec fn Scrap.food_lying_in(self, tray: Span) -> Int {
+  @portions.entry_list()
+    .sum((MapEntry { key: spot, value: portion }) => if tray.floor <= spot.layer < tray.top {
+      portion.firm + portion.soft
+    } else {
+      0
+    })
+}
+
 pub fn Scrap.food_in(self, tray: Span) -> Mass {
+  claim result == @food_lying_in(tray)
+
   @portions.keys().sum(spot => if tray.has(spot) { @portion_at(spot).food() } else { 0 })
 }
 
 pub fn Scrap.compost_in(self, tray: Span) -> Mass {
+  claim result == @compost_lying_in(tray)
+
   @portions.keys().sum(spot => if tray.has(spot) { @portion_at(spot).compost } else { 0 })
 }
 
