@@ -95,6 +95,16 @@ pub fn Bin.serve(edit self, dinner: Dinner, middle: Column) {
     served_in(@scraps) == old served_in(@scraps) + bedding + dinner.caddy.size * handful
   }
 
+  // The new scraps are put down to the new dinner, and the older ones are left alone.
+  claim @scraps.size >= old @scraps.size
+  claim every index, scrap in @scraps {
+    if index < old @scraps.size {
+      identical(scrap, (old @scraps)[index])
+    } else {
+      scrap.meal == old @meals.size
+    }
+  }
+
   if @refusal(dinner) is some(refusal) { fail refusal }
   meal = Meal { name: dinner.name, day: @day() }
   @scraps.append(dinner.scraps(@meals.size, middle))
@@ -102,6 +112,16 @@ pub fn Bin.serve(edit self, dinner: Dinner, middle: Column) {
 }
 
 spec fn served_in(scraps: [Scrap]) -> Int { scraps.sum(scrap => scrap.served) }
+
+spec fn have_aged(before: [Scrap], after: [Scrap]) -> Bool {
+  after.size == before.size
+    and every index in 0..after.size { after[index].books().can_follow(before[index].books()) }
+}
+
+spec fn have_same_books(before: [Scrap], after: [Scrap]) -> Bool {
+  after.size == before.size
+    and every index in 0..after.size { after[index].books() == before[index].books() }
+}
 
 // A toss of a coin, which is new for each worm at each tick.
 spec fn tosses_rest(tick: Size, worm: Resident) -> Bool {
@@ -135,6 +155,7 @@ spec fn is_newly_laid(tick: Size, resident: Resident) -> Bool {
 pub fn Bin.tick(edit self) {
   // Time takes no scrap off the books, and nobody vanishes or jumps.
   claim served_in(@scraps) == old served_in(@scraps)
+  claim have_aged(old @scraps, @scraps)
   claim @residents.size >= old @residents.size
   claim every index, before in old @residents {
     @residents[index].id == before.id and steps_between(before.spot, @residents[index].spot) <= 1
@@ -157,6 +178,7 @@ pub fn Bin.tick(edit self) {
   survey = @survey()
   decay(edit @scraps, survey)
   for index in 0..@residents.size {
+    invariant have_aged(old @scraps, @scraps)
     invariant every other, before in old @residents {
       if other < index { ages_well(@ticks, before, @residents[other]) }
     }
@@ -191,8 +213,7 @@ pub fn Bin.tick(edit self) {
 }
 
 fn decay(edit scraps: List<Scrap>, survey: Survey) {
-  claim scraps.size == old scraps.size
-  claim every index, scrap in scraps { scrap.meal == (old scraps)[index].meal }
+  claim have_aged(old scraps, scraps)
   claim every index, scrap in scraps {
     every spot, _ in scrap.portions { (old scraps)[index].portions.has(spot) }
   }
@@ -213,6 +234,7 @@ fn Bin.live(edit self, index: Size, survey: Survey) {
   claim goes_well(survey, @ticks, old @residents[index], @residents[index].spot)
   claim @ticks == old @ticks
     and old @residents.size <= @residents.size <= max(old @residents.size, 140)
+  claim have_aged(old @scraps, @scraps)
   claim @residents[index].stage == old @residents[index].stage
   claim every other in old @residents.size..@residents.size {
     is_newly_laid(@ticks, @residents[other])
@@ -264,6 +286,8 @@ fn Bin.lay(edit self, parent: Size, spot: Spot) {
 fn take_from_worms(edit scraps: List<Scrap>, mass: Mass, exit: Exit) {
   require mass <= scraps.sum(scrap => scrap.worm)
   claim served_in(scraps) == old served_in(scraps)
+  claim have_aged(old scraps, scraps)
+  claim if exit == :harvest { have_same_books(old scraps, scraps) }
   claim scraps.sum(scrap => scrap.worm) == old scraps.sum(scrap => scrap.worm) - mass
 
   var left = mass
@@ -290,6 +314,7 @@ pub fn Bin.can_harvest(self) -> Bool { @meals.size > @floor + layers_per_tray }
 pub fn Bin.harvest(edit self) -> Harvest {
   require @can_harvest()
   claim served_in(@scraps) == old served_in(@scraps)
+  claim have_same_books(old @scraps, @scraps)
   claim @floor == old @floor + 4
   claim result == old @bottom_tray() and @jars == old @jars + [result]
   claim result.worms
@@ -321,6 +346,14 @@ pub fn Bin.harvest(edit self) -> Harvest {
 // What has become of one meal's scraps, in the bin or out of it.
 pub fn Bin.fate_of(self, meal: Size) -> Fate {
   claim result.total() == @scraps.sum(scrap => if scrap.meal == meal { scrap.served } else { 0 })
+
+  claim result.food == @scraps.sum(scrap => if scrap.meal == meal { scrap.books().food } else { 0 })
+  claim result.worm == @scraps.sum(scrap => if scrap.meal == meal { scrap.books().worm } else { 0 })
+  claim result.compost
+    == @scraps.sum(scrap => if scrap.meal == meal { scrap.books().compost } else { 0 })
+  claim result.gas == @scraps.sum(scrap => if scrap.meal == meal { scrap.books().gas } else { 0 })
+  claim result.water
+    == @scraps.sum(scrap => if scrap.meal == meal { scrap.books().water } else { 0 })
 
   var fate = Fate {}
   for scrap in @scraps {

@@ -75,15 +75,51 @@ pub type Scrap {
 
 pub Scrap is Json
 
+// A scrap's line in the books, as proofs see it.
+pub spec data Books {
+  meal: Int,
+  served: Int,
+  food: Int,
+  worm: Int,
+  compost: Int,
+  gas: Int,
+  water: Int,
+}
+
+pub spec fn Scrap.books(self) -> Books {
+  Books {
+    meal: @meal,
+    served: @served,
+    food: @harvested_food + @portions.values().sum(portion => portion.firm + portion.soft),
+    worm: @worm + @harvested_worm,
+    compost: @harvested_compost + @portions.values().sum(portion => portion.compost),
+    gas: @gas,
+    water: @water,
+  }
+}
+
+// Time runs one way. A scrap stays its own dinner's, nothing turns back into food, and compost, gas
+// and water never turn into anything else.
+pub spec fn Books.can_follow(self, before: Books) -> Bool {
+  @meal == before.meal
+    and @served == before.served
+    and @food <= before.food
+    and @compost >= before.compost
+    and @gas >= before.gas
+    and @water >= before.water
+}
+
 // Lays a scrap in its meal's layer, with `amounts` of it in the pockets from left to right.
 pub fn Scrap.new(kind: Kind, meal: Size, amounts: [Mass; columns]) -> Scrap {
   claim result.served == amounts.sum() and result.worm == 0
+  claim result.books().food == result.served
   claim result.meal == meal and result.kind == kind
   claim every spot, _ in result.portions { spot.layer == meal }
 
   var portions = Map<Spot, Portion>()
   for column, firm in amounts {
     invariant held_in(portions) == amounts[..column].sum()
+    invariant portions.values().sum(portion => portion.compost) == 0
     invariant every spot, _ in portions { spot.layer == meal and spot.column < column }
 
     if firm > 0 { portions[Spot { layer: meal, column }] = Portion { firm } }
@@ -125,7 +161,10 @@ pub fn Scrap.compost_in(self, tray: Span) -> Mass {
 }
 
 pub fn Scrap.fate(self) -> Fate {
+  spec books = @books()
   claim result.total() == @served
+  claim result.food == books.food and result.worm == books.worm and result.compost == books.compost
+  claim result.gas == books.gas and result.water == books.water
 
   food = @harvested_food + @portions.values().sum(portion => portion.firm + portion.soft)
   compost = @harvested_compost + @portions.values().sum(portion => portion.compost)
@@ -157,6 +196,8 @@ fn vapor(kind: Kind, mass: Mass) -> (Mass, Mass) {
 // One tick in a pocket: some of what's firm softens, and microbes rot some of what's soft. Both go
 // faster when the pocket is `warmth` degrees above the room.
 pub fn Scrap.decay(edit self, spot: Spot, warmth: Size) {
+  claim @books().can_follow(old @books()) and @books().worm == old @books().worm
+
   portion = @portions.get(spot) else return
   softened = thousandths_of(portion.firm, @kind.pace + @kind.pace * warmth / 20)
   rotted = thousandths_of(portion.soft, 8 + 2 * warmth)
@@ -176,6 +217,7 @@ pub fn Scrap.decay(edit self, spot: Spot, warmth: Size) {
 // which is at most `room`.
 pub fn Scrap.digest(edit self, from: Spot, to: Spot, appetite: Mass, room: Mass) -> Mass {
   claim @worm == old @worm + result and result <= room
+  claim @books().can_follow(old @books())
 
   source = @portions.get(from) else return 0
   bite = min(appetite, source.soft)
@@ -192,6 +234,8 @@ pub fn Scrap.digest(edit self, from: Spot, to: Spot, appetite: Mass, room: Mass)
 
 // A worm drags up to `load` of old compost from one pocket to another.
 pub fn Scrap.carry(edit self, from: Spot, to: Spot, load: Mass) {
+  claim @books() == old @books()
+
   source = @portions.get(from) else return
   moved = min(load, source.compost)
   @portions[from] = Portion { ..source, compost: source.compost - moved }
@@ -204,6 +248,10 @@ pub type Exit = breath | harvest
 pub fn Scrap.take_from_worms(edit self, mass: Mass, exit: Exit) {
   require mass <= @worm
   claim @worm == old @worm - mass
+  claim @books() == match exit {
+    :breath => Books { ..old @books(), worm: old @books().worm - mass, gas: old @gas + mass }
+    :harvest => old @books()
+  }
 
   @worm -= mass
   match exit {
@@ -214,6 +262,8 @@ pub fn Scrap.take_from_worms(edit self, mass: Mass, exit: Exit) {
 
 // Takes out whatever is in a tray.
 pub fn Scrap.empty_tray(edit self, tray: Span) {
+  claim @books() == old @books()
+  claim every spot, portion in @portions { (old @portions).get(spot) == portion }
   claim every spot: Spot {
     @portions.has(spot) == (old @portions.has(spot) and not tray.has(spot))
   }
