@@ -40,3 +40,27 @@ test "a lone tray, a bad pocket and an empty bin each get their own advice" {
   expect advice_for(bin).starts_with("Worms shun")
   expect advice_for(Bin(menu.dinners[0], 0)).starts_with("No worms are left")
 }
+
+test "all through a game, what the advice says about the bin is true" {
+  var heard = Set<Text>()
+  for ticks_apart in [8, 12, 16] {
+    var bin = menu.opening()
+    for tick in 0..200 {
+      (said, tray) = (advice_for(bin), bin.bottom_tray())
+      heard.add(said.first_bytes(8))
+      is_empty = tray.worms + tray.cocoons == 0
+      expect said.starts_with("Everyone") == (bin.can_harvest() and is_empty and tray.is_ripe())
+      if said.starts_with("Nobody's") { expect is_empty and not tray.is_ripe() }
+      if said.starts_with("There's no room") { expect bin.room() == 0 }
+      if said.contains("Serve") { expect bin.room() > 0 }
+      if said.starts_with("Everyone") { _ = bin.harvest() }
+      if tick % ticks_apart == 0 and bin.room() > 0 {
+        bin.serve(menu.dinners[tick / ticks_apart % 4], 2)
+      }
+
+      bin.tick()
+    }
+  }
+
+  for start in ["Everyone", "Nobody's", "There's ", "The scen"] { expect heard.has(start) }
+}

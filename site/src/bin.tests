@@ -154,3 +154,21 @@ test "a safe worm with a clearly better pocket next door moves about half the ti
   expect chances.sum() > 1000 and 46 <= 100 * moves.sum() / chances.sum() < 54
   for id in 0..40 { expect 0 < moves[id] < chances[id] }
 }
+
+test "a bin that's saved and read back at every tick ends up just like one that never was" {
+  var kept = Bin(soup, 30), reloaded = Bin(soup, 30)
+  for tick in 1..=30 * ticks_per_day {
+    play(edit kept, tick)
+    play(edit reloaded, tick)
+    reloaded = json.decode<Bin>(json.encode(reloaded))
+  }
+
+  expect kept.jars.size == 1 and kept.residents.any(resident => not resident.is_worm())
+  expect reloaded == kept
+}
+
+fn play(edit bin: Bin, tick: Int) {
+  bin.tick()
+  if tick % 16 == 0 { bin.serve(soup, tick / 16) }
+  if tick == 100 { _ = bin.harvest() }
+}

@@ -34,3 +34,15 @@ test "the totals still add up after a dinner, and a harvest doesn't change them"
   tab.click("Put it on the shelf")
   expect figures(tab, ".totals b") == totals
 }
+
+test "each row is headed by its own dinner and date" {
+  tab = open_bin()
+  expect tab.texts(css(".books tbody tr")).map(row => Text(row.cut_text(" g ").0)) == [
+    "Potato soup 27 Feb 398",
+    "Pizza night 22 Feb 398",
+    "Sunday roast 16 Feb 648",
+    "Stir-fry 12 Feb 448",
+    "Green omelette 7 Feb 348",
+    "Potato soup 1 Feb 398",
+  ]
+}

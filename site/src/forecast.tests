@@ -23,3 +23,18 @@ test "the troubles that are forecast are just those that come in the next month"
 
   expect foreseen == Trouble.all.filter(trouble => seen.has(trouble))
 }
+
+test "the forecast's figures are just the worst that the new layer goes on to reach" {
+  (dinner, middle) = (each(menu.dinners), each(0, 4))
+  var bin = menu.opening(), seen = List<Climate>()
+  worst = worst_climate(bin, dinner, middle) else panic("the dinner was refused")
+  bin.serve(dinner, middle)
+  for _ in 0..12 * ticks_per_day {
+    seen.extend(bin.survey().climates[6 * columns..])
+    bin.tick()
+  }
+
+  expect seen.map(climate => climate.temperature).max() == worst.temperature
+  expect seen.map(climate => climate.ph).min() == worst.ph
+  expect seen.map(climate => climate.air).min() == worst.air
+}

@@ -53,3 +53,15 @@ test "starting over asks first, and lasts" {
   tab.reload()
   expect tab.texts(css(".today")) == ["2 Mar morning"]
 }
+
+test "a dinner is saved as it's served, and so is each tick" {
+  tab = open_bin()
+  tab.click("Serve 600 g")
+  tab.reload()
+  expect tab.texts(css(".tag"))[0] == "2 Mar Sunday roast"
+  tab.click("Wait a day")
+  let_days_pass(1)
+  today = tab.texts(css(".today"))
+  tab.reload()
+  expect today == ["3 Mar morning"] and tab.texts(css(".today")) == today
+}

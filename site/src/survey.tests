@@ -46,3 +46,29 @@ test "food appeals less in a crowd" {
   expect Survey(span, scraps, List.filled(9, heap)).climate(heap).food
     < Survey(span, scraps, []).climate(heap).food
 }
+
+test "a pocket is as damp as what's in it and next to it" {
+  beside = Spot { ..heap, column: 4 }
+  (wet, dry) =
+    (Survey(span, [softened(:melon, 40)], []), Survey(span, [softened(:eggshell, 40)], []))
+
+  // An empty pocket is at 55%. The heap's own 98% or 15% counts twice, beside its three neighbors.
+  expect [heap, beside].map(spot => wet.climate(spot).moisture) == [72, 63]
+  expect [heap, beside].map(spot => dry.climate(spot).moisture) == [39, 47]
+}
+
+test "each layer down is a little damper, and has a little less air" {
+  survey = Survey(span, [], [])
+  climates = [5, 4, 0].map(layer => survey.climate(Spot { ..heap, layer }))
+  expect climates.map(climate => (climate.moisture, climate.air)) == [(55, 88), (56, 87), (60, 83)]
+}
+
+test "a harvest renumbers no pocket, so a bin that starts higher has the same climates" {
+  higher = Survey(
+    Span { floor: 8, top: 14 },
+    [softened(:citrus, 100, spot: Spot { ..heap, layer: 13 })],
+    [],
+  )
+  expect higher.climates == Survey(span, [softened(:citrus, 100)], []).climates
+  expect higher.climate(Spot { ..heap, layer: 13 }).troubles() == [:sour]
+}
