@@ -128,21 +128,15 @@ spec fn tosses_rest(tick: Size, worm: Resident) -> Bool {
   noise.roll(noise.mix(tick, worm.id), 10, 2) == 0
 }
 
-// A worm goes where it chooses. Only one that's safe may rest instead, and only by the toss.
-spec fn goes_well(survey: Survey, tick: Size, worm: Resident, next: Spot) -> Bool {
-  if survey.climate(worm.spot).is_safe() and tosses_rest(tick, worm) {
-    next == worm.spot
-  } else {
-    choice.is_good_choice(survey, worm.spot, next)
-  }
-}
-
-// A cocoon lies where it was laid until it's due, and a worm stays a worm.
-spec fn ages_well(tick: Size, before: Resident, after: Resident) -> Bool {
-  match before.stage {
-    :cocoon(due) => after.spot == before.spot
-      and after.stage == if tick < due { before.stage } else { :worm }
-    :worm => after.stage == :worm
+// What one tick may do to a resident. A cocoon lies where it was laid until it's due. A worm goes
+// where it chooses, and only one that's safe may rest instead.
+spec fn spends_tick(survey: Survey, tick: Size, before: Resident, after: Resident) -> Bool {
+  has_stayed = after.spot == before.spot
+  after.id == before.id and match before.stage {
+    :cocoon(due) => has_stayed and after.stage == if tick < due { before.stage } else { :worm }
+    :worm if survey.climate(before.spot).is_safe() and tosses_rest(tick, before) =>
+      has_stayed and after.stage == :worm
+    :worm => choice.is_good_choice(survey, before.spot, after.spot) and after.stage == :worm
   }
 }
 
@@ -161,46 +155,32 @@ pub fn Bin.tick(edit self) {
     @residents[index].id == before.id and steps_between(before.spot, @residents[index].spot) <= 1
   }
 
+  claim @ticks == old @ticks + 1
   claim every index, before in old @residents {
-    if before.stage is :worm {
-      goes_well(old @survey(), old @ticks, before, @residents[index].spot)
-    }
+    spends_tick(old @survey(), old @ticks, before, @residents[index])
   }
 
-  claim @ticks == old @ticks + 1
-  claim every index, before in old @residents { ages_well(old @ticks, before, @residents[index]) }
+  // Every newcomer is a cocoon, and none is laid once there are 140 residents.
+  claim @residents.size <= max(old @residents.size, 140)
   claim every index in old @residents.size..@residents.size {
     is_newly_laid(old @ticks, @residents[index])
   }
-
-  claim @residents.size <= max(old @residents.size, 140)
 
   survey = @survey()
   decay(edit @scraps, survey)
   for index in 0..@residents.size {
     invariant have_aged(old @scraps, @scraps)
+    invariant @residents.size <= max(old @residents.size, 140)
     invariant every other, before in old @residents {
-      if other < index { ages_well(@ticks, before, @residents[other]) }
+      if other < index {
+        spends_tick(survey, @ticks, before, @residents[other])
+      } else {
+        @residents[other] == before
+      }
     }
 
     invariant every other in old @residents.size..@residents.size {
       is_newly_laid(@ticks, @residents[other])
-    }
-
-    invariant @residents.size <= max(old @residents.size, 140)
-    invariant every other, before in old @residents {
-      if other >= index { @residents[other] == before }
-    }
-
-    invariant every other, before in old @residents {
-      if other < index and before.stage is :worm {
-        goes_well(survey, @ticks, before, @residents[other].spot)
-      }
-    }
-
-    invariant every other, before in old @residents {
-      spec steps = steps_between(before.spot, @residents[other].spot)
-      @residents[other].id == before.id and steps <= if other < index { 1 } else { 0 }
     }
 
     match @residents[index].stage {
@@ -229,18 +209,18 @@ fn decay(edit scraps: List<Scrap>, survey: Survey) {
 // One worm's tick. It eats where it is and casts where it goes, which is what mixes the layers.
 fn Bin.live(edit self, index: Size, survey: Survey) {
   require survey.span == @span()
+  proved require @residents.get(index)?.stage == :worm
   spec start = old @residents[index].spot
   claim if survey.climate(start).is_safe() { survey.climate(@residents[index].spot).is_safe() }
-  claim goes_well(survey, @ticks, old @residents[index], @residents[index].spot)
-  claim @ticks == old @ticks
-    and old @residents.size <= @residents.size <= max(old @residents.size, 140)
-  claim have_aged(old @scraps, @scraps)
-  claim @residents[index].stage == old @residents[index].stage
+  claim spends_tick(survey, @ticks, old @residents[index], @residents[index])
+  claim @ticks == old @ticks and have_aged(old @scraps, @scraps)
+
+  // It may lay a cocoon, and leaves everyone else alone.
+  claim old @residents.size <= @residents.size <= max(old @residents.size, 140)
+  claim every other, before in old @residents { other == index or @residents[other] == before }
   claim every other in old @residents.size..@residents.size {
     is_newly_laid(@ticks, @residents[other])
   }
-
-  claim every other, before in old @residents { other == index or @residents[other] == before }
 
   worm = copy @residents[index]
   seed = noise.mix(@ticks, worm.id)

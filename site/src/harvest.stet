@@ -88,12 +88,14 @@ pub fn Harvest.new(
     }
 
     compost = scraps.sum(scrap => if scrap.meal == meal { scrap.compost_in(tray) } else { 0 })
+
     proof sum_same(
       scraps,
       scrap => if scrap.meal == meal { scrap.compost_in(tray) } else { 0 },
       scrap => if scrap.meal == meal { scrap.compost_lying_in(tray) } else { 0 },
     )
     prove compost == compost_from(meal, scraps, tray)
+
     if compost > 0 { shares.push(Share { meal, compost }) }
   }
 
