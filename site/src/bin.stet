@@ -131,6 +131,7 @@ spec fn tosses_rest(tick: Size, worm: Resident) -> Bool {
 // What one tick may do to a resident. A cocoon lies where it was laid until it's due. A worm goes
 // where it chooses, and only one that's safe may rest instead.
 spec fn spends_tick(survey: Survey, tick: Size, before: Resident, after: Resident) -> Bool {
+  opaque
   has_stayed = after.spot == before.spot
   after.id == before.id and match before.stage {
     :cocoon(due) => has_stayed and after.stage == if tick < due { before.stage } else { :worm }
@@ -189,6 +190,8 @@ pub fn Bin.tick(edit self) {
     }
   }
 
+  // This step isn't needed, but makes the proof quicker and steadier.
+  prove identical(survey, old @survey()) and @ticks == old @ticks
   @ticks += 1
 }
 

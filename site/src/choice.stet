@@ -7,9 +7,9 @@ import ./survey { Survey }
 // Worms aren't perfect judges. One may misjudge a pocket by up to this much comfort, out of 1000.
 const whim = 40
 
-// A worm picks nearly the best pocket within reach, and no meal is so tempting that it would go into
-// harm for it, or stay there with a way out. The 40 is README.md's, and is written out so that a
-// larger `whim` breaks the proof.
+// A worm picks nearly the best pocket within reach, and no meal is so tempting that it would go
+// into harm for it, or stay there with a way out. The 40 is README.md's, and is written out so that
+// a larger `whim` breaks the proof.
 pub spec fn is_good_choice(survey: Survey, here: Spot, chosen: Spot) -> Bool {
   picked = survey.climate(chosen)
   survey.span.has(chosen) and steps_between(here, chosen) <= 1 and every other: Spot {
