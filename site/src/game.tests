@@ -65,3 +65,16 @@ test "a dinner is saved as it's served, and so is each tick" {
   tab.reload()
   expect today == ["3 Mar morning"] and tab.texts(css(".today")) == today
 }
+
+// A tab that's frozen, or in the back/forward cache, doesn't hear what another saves.
+test "a tab that missed another's dinner and harvest doesn't save over them" {
+  var elsewhere = menu.opening()
+  elsewhere.serve(menu.dinners[1], 2)
+  _ = elsewhere.harvest()
+  tab = open_bin()
+  tab.store(:local, "worm-bin", json.encode(elsewhere), is_heard: false)
+  tab.click("Wait a day")
+  let_days_pass(1)
+  tab.reload()
+  expect tab.texts(css(".tag"))[0] == "2 Mar Potato soup" and tab.is_visible("Read jar 1")
+}
