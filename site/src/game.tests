@@ -78,3 +78,35 @@ test "a tab that missed another's dinner and harvest doesn't save over them" {
   tab.reload()
   expect tab.texts(css(".tag"))[0] == "2 Mar Potato soup" and tab.is_visible("Read jar 1")
 }
+
+test "whatever the move, a tab that's behind catches up and says so, and can then play on" {
+  move = each("Wait a day", "Serve 600 g", "Harvest 785 g")
+  var elsewhere = menu.opening()
+  elsewhere.tick()
+  newest = json.encode(elsewhere)
+  tab = open_bin()
+  tab.store(:local, "worm-bin", newest, is_heard: false)
+  tab.click(move)
+  if move.starts_with("Harvest") { tab.click("Harvest anyway") }
+  let_days_pass(1)
+  expect tab.stored(:local, "worm-bin") == newest
+  expect tab.texts(css(".today")) == ["2 Mar afternoon"] and tab.count(css(".tag")) == 6
+  expect tab.count(css(".toast")) == 1 and tab.has_text(css(".toast"), "another tab")
+  expect tab.value("Label it as") == "Sunday roast"
+
+  helpers.serve(tab)
+  tab.reload()
+  expect tab.texts(css(".tag"))[0] == "2 Mar Sunday roast"
+}
+
+test "play goes on while the storage is full, and is saved once there's room" {
+  tab = open_bin()
+  tab.set_storage_full(true)
+  for _ in 0..2 { helpers.serve(tab) }
+  expect tab.count(css(".tag")) == 8
+  expect tab.has_text(test_tabs.role(:alert), "couldn't be saved")
+  tab.set_storage_full(false)
+  helpers.serve(tab)
+  tab.reload()
+  expect tab.count(css(".tag")) == 9
+}
