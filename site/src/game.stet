@@ -9,10 +9,10 @@ import ./menu
 
 const tick_length = 300ms
 
-// If another tab plays on, this one follows it, so that neither saves over the other's progress.
-live saved = storage.slot<Bin?>("worm-bin", none, on.outside_change: follow_other_tab())
+// Every tab shows the one saved bin. If another tab plays on, this one stops and follows it.
+live saved = storage.slot<Bin?>("worm-bin", none, on.outside_change: pause())
 
-pub var bin = @saved.value else menu.opening()
+pub live bin = @saved.value else menu.opening()
 pub live survey = @bin.survey()
 pub live tray = @bin.bottom_tray()
 pub live is_tray_ready = @bin.can_harvest() and @tray.stars() == 3
@@ -27,31 +27,47 @@ pub fn pause() { @ticks_to_wait = 0 }
 
 pub fn start_over() {
   pause()
-  @bin = menu.opening()
-  save()
+  @saved.set(menu.opening())
 }
 
-fn save() { @saved.set(@bin) }
+// Saves the bin that a move has led to. A tab that was frozen may have missed another's moves, and
+// then it catches up instead, and returns false.
+fn move_to(next: Bin) -> Bool {
+  known = copy @saved.value
+  is_saved = @saved.change(newest => {
+    if newest != known { return false }
+    newest = next
+    true
+  })
 
-fn follow_other_tab() {
-  pause()
-  @bin = @saved.value else menu.opening()
+  if not is_saved {
+    pause()
+    toasts.show("The bin changed in another tab, so this one has caught up instead.")
+  }
+
+  is_saved
 }
 
-// A day passes after each dinner, so that the next one can be served.
-pub fn serve(dinner: Dinner, middle: Column) {
-  @bin.serve(dinner, middle)
-  save()
+// Returns whether the dinner went in. A day passes after it, so that the next one can be served.
+pub fn serve(dinner: Dinner, middle: Column) -> Bool {
+  var next = copy @bin
+  next.serve(dinner, middle)
+  if not move_to(next) { return false }
   @ticks_to_wait = max(@ticks_to_wait, ticks_per_day)
+  true
 }
 
 // Returns the new jar's place on the shelf. `agreed` is the tray as the player saw it, and if
 // another tab has changed it since, nothing is harvested.
 pub fn harvest(agreed: Harvest) -> Size? {
-  if not @bin.can_harvest() or @bin.bottom_tray() != agreed { return none }
-  _ = @bin.harvest()
-  save()
-  @bin.jars.size - 1
+  var next = copy @bin
+  if not next.can_harvest() or next.bottom_tray() != agreed {
+    toasts.show("The tray changed in another tab, so it wasn't harvested here.")
+    return none
+  }
+
+  _ = next.harvest()
+  if move_to(next) { next.jars.size - 1 } else { none }
 }
 
 task pass_time {
@@ -60,8 +76,9 @@ task pass_time {
   loop {
     await sleep(tick_length)
     was_ready = @is_tray_ready
-    @bin.tick()
-    save()
+    var next = copy @bin
+    next.tick()
+    if not move_to(next) { return }
     @ticks_to_wait -= 1
 
     // The moment may last only a tick or two, so it mustn't slip by in the middle of a week.

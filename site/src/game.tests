@@ -110,3 +110,12 @@ test "play goes on while the storage is full, and is saved once there's room" {
   tab.reload()
   expect tab.count(css(".tag")) == 9
 }
+
+test "a bin in play outlasts a save that can't be read, whether or not the tab hears of it" {
+  tab = open_bin()
+  helpers.serve(tab)
+  tab.store(:local, "worm-bin", "garbled", is_heard: each(true, false))
+  helpers.serve(tab)
+  tab.reload()
+  expect tab.count(css(".tag")) == 8 and tab.texts(css(".today")) == ["4 Mar morning"]
+}

@@ -49,7 +49,7 @@ pub fn aim(column: Column) { @middle = column }
 pub fn serve() {
   if @refusal is not none { return }
   name = if @draft.name.is_blank() { "Leftovers" } else { @draft.name.trim() }
-  game.serve(Dinner { ..@draft, name }, @middle)
+  if not game.serve(Dinner { ..@draft, name }, @middle) { return }
   @last_served = @draft
   @servings += 1
   choose_recipe(@recipe + 1)

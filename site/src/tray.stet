@@ -1,7 +1,6 @@
 // The panel that counts who's in the bottom tray, and harvests it.
 import icons { Icon }
 import widgets/dialog
-import widgets/toasts
 import ./advice
 import ./game
 import ./harvest { Harvest, ripe_percent }
@@ -18,9 +17,6 @@ pub view BottomTray() {
     tray = copy game.tray
     if tray.stars() < 3 and not await confirm_early(tray) { return }
     @fresh_jar = game.harvest(tray)
-    if @fresh_jar is none {
-      toasts.show("The tray changed in another tab, so it wasn't harvested here.")
-    }
   }
 
   <section class="panel tray" aria-label="The bottom tray">
