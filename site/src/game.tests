@@ -119,3 +119,17 @@ test "a bin in play outlasts a save that can't be read, whether or not the tab h
   tab.reload()
   expect tab.count(css(".tag")) == 8 and tab.texts(css(".today")) == ["4 Mar morning"]
 }
+
+test "a player whose saved bin can't be read is told so, and its text is kept" {
+  news = "Your saved bin couldn't be read, so this is a new one."
+  tab = open_bin()
+  expect not tab.is_visible(news)
+  helpers.serve(tab)
+  cut_short = Text((tab.stored(:local, "worm-bin") else panic("nothing was saved")).first_bytes(99))
+  tab.store(:local, "worm-bin", cut_short)
+  expect not tab.is_visible(news)
+  tab.reload()
+  expect tab.is_visible(news)
+  helpers.serve(tab)
+  expect not tab.is_visible(news) and tab.stored(:local, "worm-bin.unread") == cut_short
+}
