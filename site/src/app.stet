@@ -48,6 +48,9 @@ view Page() {
       <Calendar/>
     </header>
     <main>
+      if game.has_lost_save {
+        <p class="verdict bad" role="alert">"Your saved bin couldn't be read, so this is a new one."</p>
+      }
       <div class="bench">
         <Kitchen/>
         <section id="stage" class="stage" aria-label="The bin"><Scene/></section>

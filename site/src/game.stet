@@ -13,6 +13,7 @@ const tick_length = 300ms
 live saved = storage.slot<Bin?>("worm-bin", none, on.outside_change: pause())
 
 pub live bin = @saved.value else menu.opening()
+pub live has_lost_save = @saved.is_unreadable and @saved.value is none
 pub live survey = @bin.survey()
 pub live tray = @bin.bottom_tray()
 pub live is_tray_ready = @bin.can_harvest() and @tray.stars() == 3

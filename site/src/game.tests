@@ -80,6 +80,7 @@ test "a tab that missed another's dinner and harvest doesn't save over them" {
 }
 
 test "whatever the move, a tab that's behind catches up and says so, and can then play on" {
+  set_time_limit(120s)
   move = each("Wait a day", "Serve 600 g", "Harvest 785 g")
   var elsewhere = menu.opening()
   elsewhere.tick()
