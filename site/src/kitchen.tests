@@ -96,3 +96,11 @@ test "a dinner lands where it was aimed" {
   for _ in 0..7 { tab.press("right") }
   expect tab.texts(css(".contents li")) == ["Sunday roast 406 g"]
 }
+
+test "a dinner that's half made up is still there after a reload" {
+  tab = open_bin()
+  tab.type("Label it as", "Nan's birthday")
+  tab.click("More melon")
+  tab.reload()
+  expect tab.value("Label it as") == "Nan's birthday" and tab.is_visible("Serve 650 g")
+}
