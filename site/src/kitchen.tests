@@ -1,4 +1,4 @@
-import test_tabs { css }
+import test_tabs { BrowserTab, css }
 import ./forecast
 import ./helpers { let_days_pass, open_bin, point_in_picture, serve }
 
@@ -103,4 +103,29 @@ test "a dinner that's half made up is still there after a reload" {
   tab.click("More melon")
   tab.reload()
   expect tab.value("Label it as") == "Nan's birthday" and tab.is_visible("Serve 650 g")
+}
+
+fn read_kitchen(tab: BrowserTab) -> List<Text> {
+  fields = ["From the menu", "Label it as", "Where to heap it"].map(field => tab.value(field))
+  fields + tab.texts(css(".handfuls"))
+}
+
+test "whatever was last done in the kitchen, a reload leaves it as it was" {
+  set_time_limit(120s)
+  tab = open_bin()
+  for step in 0..6 {
+    before = read_kitchen(tab)
+    match step {
+      0 => tab.type("From the menu", "Lemon tart")
+      1 => tab.type("Label it as", "Marmalade")
+      2 => tab.click("More eggshell")
+      3 => tab.click("Less citrus")
+      4 => tab.type("Where to heap it", "6")
+      else => serve(tab)
+    }
+
+    after = read_kitchen(tab)
+    tab.reload()
+    expect after != before and read_kitchen(tab) == after
+  }
 }
