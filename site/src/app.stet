@@ -49,7 +49,9 @@ view Page() {
     </header>
     <main>
       if game.has_lost_save {
-        <p class="verdict bad" role="alert">"Your saved bin couldn't be read, so this is a new one."</p>
+        <p class="verdict bad" role="alert">
+          "Your saved bin couldn't be read, so this is a new one."
+        </p>
       }
       <div class="bench">
         <Kitchen/>

@@ -1,4 +1,6 @@
 // Tonight's dinner, while the player is still making it up.
+import json { Json }
+import storage
 import ./dinner { Dinner, most_handfuls }
 import ./forecast
 import ./game
@@ -6,10 +8,14 @@ import ./grid { Column }
 import ./kinds { Kind }
 import ./menu
 
-// The dinner on the menu that the caddy was last filled from.
-pub var recipe: Size = 0
-pub var draft = menu.dinners[0]
-pub var middle: Column = 2
+// `recipe` is the dinner on the menu that the caddy was last filled from.
+data Plan is Json { recipe: Size, draft: Dinner, middle: Column }
+
+live saved = storage.slot("worm-dinner", Plan { recipe: 0, draft: menu.dinners[0], middle: 2 })
+
+pub live recipe = @saved.value.recipe
+pub live draft = @saved.value.draft
+pub live middle = @saved.value.middle
 
 // The picture watches these, to show a dinner falling into the bin.
 pub var servings = 0
@@ -30,21 +36,25 @@ pub live outlook = if game.is_waiting {
 pub live is_caddy_full = @draft.caddy.size >= most_handfuls
 
 pub fn choose_recipe(index: Size) {
-  @recipe = index % menu.dinners.size
-  @draft = menu.dinners[@recipe]
+  @saved.change(plan => {
+    plan.recipe = index % menu.dinners.size
+    plan.draft = menu.dinners[plan.recipe]
+  })
 }
 
-pub fn rename(name: Str) { @draft.name = name }
+pub fn rename(name: Str) { @saved.change(plan => plan.draft.name = name) }
 
 pub fn add_handful(kind: Kind) {
-  if not @is_caddy_full { @draft.caddy.push(kind) }
+  @saved.change(plan => if plan.draft.caddy.size < most_handfuls { plan.draft.caddy.push(kind) })
 }
 
 pub fn remove_handful(kind: Kind) {
-  if @draft.caddy.find(kind) is some(index) { _ = @draft.caddy.remove(index) }
+  @saved.change(plan => {
+    if plan.draft.caddy.find(kind) is some(index) { _ = plan.draft.caddy.remove(index) }
+  })
 }
 
-pub fn aim(column: Column) { @middle = column }
+pub fn aim(column: Column) { @saved.change(plan => plan.middle = column) }
 
 pub fn serve() {
   if @refusal is not none { return }
