@@ -38,3 +38,12 @@ test "the forecast's figures are just the worst that the new layer goes on to re
   expect seen.map(climate => climate.ph).min() == worst.ph
   expect seen.map(climate => climate.air).min() == worst.air
 }
+
+test "a dinner that doesn't turn sour until its thirteenth day is forecast to" {
+  dinner = Dinner { name: "Lemon curd", caddy: [:citrus, :citrus, :citrus, :eggshell] }
+  var bin = menu.opening()
+  foreseen = worst_climate(bin, dinner, 4)?.troubles()
+  bin.serve(dinner, 4)
+  for _ in 0..49 { bin.tick() }
+  expect bin.survey().climate(Spot { layer: 6, column: 4 }).has(:sour) and foreseen == [:sour]
+}
