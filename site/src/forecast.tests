@@ -47,3 +47,20 @@ test "a dinner that doesn't turn sour until its thirteenth day is forecast to" {
   for _ in 0..49 { bin.tick() }
   expect bin.survey().climate(Spot { layer: 6, column: 4 }).has(:sour) and foreseen == [:sour]
 }
+
+// Eggshell rots away as citrus softens, so these are the dinners that take longest to go wrong.
+test "however nearly its eggshell cancels its citrus, a dinner's forecast holds for six weeks" {
+  set_time_limit(120s)
+  caddy = List.filled(each(3, 4, 5), Kind.citrus) + List.filled(each(1, 2, 3), Kind.eggshell)
+  (dinner, middle) = (Dinner { name: "Lemon curd", caddy }, each(0, 1, 4))
+  var bin = Bin(Dinner { name: "Bedding", caddy: [:paper] }, each(0, 15, 48)), turns_sour = false
+  for _ in 0..ticks_per_day { bin.tick() }
+  worst = worst_climate(bin, dinner, middle) else panic("the dinner was refused")
+  bin.serve(dinner, middle)
+  for _ in 0..42 * ticks_per_day {
+    bin.tick()
+    if bin.survey().climates[columns..].any(climate => climate.has(:sour)) { turns_sour = true }
+  }
+
+  expect worst.has(:sour) == turns_sour
+}
