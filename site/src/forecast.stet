@@ -4,8 +4,8 @@ import ./climate { Climate }
 import ./dinner { Dinner }
 import ./grid { Column, Spot, columns }
 
-// Even citrus, the slowest to do harm, is past its worst by then.
-const days_ahead = 12
+// Citrus with a little eggshell is the slowest to do harm, and may take 16 days.
+const days_ahead = 24
 
 // The worst temperature, pH and air that any of the new layer's pockets would reach, if nothing
 // more were served or harvested. It's none if the bin would refuse the dinner.

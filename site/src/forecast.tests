@@ -29,7 +29,7 @@ test "the forecast's figures are just the worst that the new layer goes on to re
   var bin = menu.opening(), seen = List<Climate>()
   worst = worst_climate(bin, dinner, middle) else panic("the dinner was refused")
   bin.serve(dinner, middle)
-  for _ in 0..12 * ticks_per_day {
+  for _ in 0..24 * ticks_per_day {
     seen.extend(bin.survey().climates[6 * columns..])
     bin.tick()
   }
