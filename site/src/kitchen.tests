@@ -129,3 +129,13 @@ test "whatever was last done in the kitchen, a reload leaves it as it was" {
     expect after != before and read_kitchen(tab) == after
   }
 }
+
+test "the forecast warns of a dinner that would overheat last night's, and its cure works" {
+  tab = open_bin()
+  serve(tab)
+  expect tab.value("Label it as") == "Potato soup"
+  expect tab.texts(css(".outlook .verdict.bad"))
+    == ["This would turn the scraps below it hot. Heap it elsewhere, or wait a few days."]
+  tab.type("Where to heap it", "5")
+  expect tab.texts(css(".outlook .verdict.good")) == ["This layer would stay cool, sweet and airy."]
+}
