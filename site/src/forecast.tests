@@ -64,3 +64,35 @@ test "however nearly its eggshell cancels its citrus, a dinner's forecast holds 
 
   expect worst.has(:sour) == turns_sour
 }
+
+// Each pocket that goes bad in the next month, and how.
+fn spoiled(take bin: Bin) -> Set<(Spot, Trouble)> {
+  var seen = Set<(Spot, Trouble)>()
+  for _ in 0..30 * ticks_per_day {
+    survey = bin.survey()
+    for spot in survey.span.spots() {
+      for trouble in survey.climate(spot).troubles() { seen.add((spot, trouble)) }
+    }
+
+    bin.tick()
+  }
+
+  seen
+}
+
+test "a forecast is all clear just when the dinner would spoil no pocket, in any layer" {
+  set_time_limit(120s)
+  var bin = menu.opening()
+  bin.serve(each(menu.dinners), 2)
+  for _ in 0..ticks_per_day { bin.tick() }
+  (dinner, middle) = (each(menu.dinners), each(2, 6))
+  is_all_clear = worst_climate(bin, dinner, middle)?.is_safe()
+  anyway = spoiled(bin)
+  bin.serve(dinner, middle)
+  var is_harmless = true
+  for harm in spoiled(bin) {
+    if not anyway.has(harm) { is_harmless = false }
+  }
+
+  expect is_all_clear == is_harmless
+}
