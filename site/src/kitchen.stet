@@ -2,6 +2,7 @@
 import browser
 import icons { Icon }
 import ./bin { Refusal }
+import ./climate { Trouble }
 import ./dinner { handful }
 import ./game
 import ./grid { columns }
@@ -29,6 +30,8 @@ table explain(refusal: Refusal) -> Str {
   :already_fed => "The worms have had today's dinner."
   :full        => "All three trays are full. Harvest the bottom one to make room."
 }
+
+fn listed(troubles: [Trouble]) -> Text { words.listed(troubles.map(trouble => "{trouble.name}")) }
 
 // On a phone the bin is above the form, and nobody should miss their dinner going in.
 fn submit() {
@@ -81,14 +84,18 @@ view Outlook() {
   <div class="outlook">
     if plan.refusal is some(refusal) {
       <p class="verdict">{explain(refusal)}</p>
-    } else if plan.outlook is some(worst) {
-      troubles = worst.troubles()
+    } else if plan.outlook is some(ahead) {
+      troubles = ahead.worst.troubles()
+      is_all_clear = ahead.is_all_clear()
       <h3>"Forecast, at its worst"</h3>
-      <dl class="readings"><Hazards climate={worst}/></dl>
-      <p class="verdict" class.bad={not worst.is_safe()} class.good={worst.is_safe()} role="status">
+      <dl class="readings"><Hazards climate={ahead.worst}/></dl>
+      <p class="verdict" class.bad={not is_all_clear} class.good={is_all_clear} role="status">
         if troubles.first() is some(first) {
-          <b>"This would turn {words.listed(troubles.map(trouble => "{trouble.name}"))}."</b>
+          <b>"This would turn {listed(troubles)}."</b>
           " {first.cure}"
+        } else if not is_all_clear {
+          <b>"This would turn the scraps below it {listed(ahead.below)}."</b>
+          " Heap it elsewhere, or wait a few days."
         } else {
           "This layer would stay cool, sweet and airy."
         }

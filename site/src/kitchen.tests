@@ -78,7 +78,7 @@ test "the forecast's figures are for the chosen dinner in the chosen place" {
   tab = open_bin()
   tab.type("From the menu", "Late breakfast")
   tab.type("Where to heap it", "7")
-  worst = forecast.worst_climate(menu.opening(), menu.dinners[6], 7) else panic("it was refused")
+  worst = forecast.foresee(menu.opening(), menu.dinners[6], 7)?.worst else panic("it was refused")
   expect tab.texts(css(".outlook dd"))
     == ["{worst.temperature} °C", "pH {worst.ph / 10}.{worst.ph % 10}", "{worst.air}%"]
 }

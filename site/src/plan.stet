@@ -30,7 +30,7 @@ live scraps = Dinner { name: "", caddy: @draft.caddy }
 pub live outlook = if game.is_waiting {
   none
 } else {
-  forecast.worst_climate(game.bin, @scraps, @middle)
+  forecast.foresee(game.bin, @scraps, @middle)
 }
 
 pub live is_caddy_full = @draft.caddy.size >= most_handfuls
