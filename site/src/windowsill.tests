@@ -1,6 +1,7 @@
 import json
-import test_tabs { css, role }
+import test_tabs { BrowserTab, css, role }
 import ./bin { Bin }
+import ./harvest { Harvest, Share }
 import ./helpers { open_bin }
 import ./menu
 
@@ -52,4 +53,34 @@ test "the jar that brings the compost to three kilos ripens the tomatoes" {
     and tab.is_visible(role(:img, "A tomato plant with ripe fruit"))
   tab.click("Read jar 1")
   expect not tab.has_text(css("dialog"), news)
+}
+
+// The opening bin, beside jars that hold just these weights.
+fn open_with_jars(milligrams: [Size]) -> BrowserTab {
+  jars = milligrams.map(compost => Harvest {
+    day: menu.opening_day + 10,
+    worms: 0,
+    cocoons: 0,
+    unfinished: 0,
+    shares: [Share { meal: 0, compost }],
+  })
+
+  tab = open_bin()
+  saved = json.encode(menu.opening()).replace(`"jars":[]`, "\"jars\":{json.encode(jars)}")
+  tab.store(:local, "worm-bin", saved)
+  tab
+}
+
+test "the tomato is ripe when the stickers make 3,000 g, though the jars hold a little less" {
+  tab = open_with_jars([1_499_900, 1_499_800])
+  expect tab.texts(css(".sticker")) == ["12 Mar 1,500 g ★★★", "12 Mar 1,500 g ★★★"]
+  expect tab.texts(css(".progress b")) == ["3,000 g of 3,000 g"]
+  expect tab.has_text(css(".story"), "The tomatoes are ripe!")
+}
+
+test "the compost for the tomato is the sum of the stickers, and the rest is what it needs" {
+  tab = open_with_jars([700_400, 800_400])
+  expect tab.texts(css(".sticker")) == ["12 Mar 700 g ★★★", "12 Mar 800 g ★★★"]
+  expect tab.texts(css(".progress b")) == ["1,500 g of 3,000 g"]
+  expect tab.has_text(css(".story"), "needs 1,500 g more")
 }
