@@ -1,15 +1,28 @@
 // What the compost is for. A tomato plant grows with each jar, and fruits when it has had enough.
 import ./harvest { Harvest }
 import ./menu
-import ./scrap { Mass, gram }
+import ./scrap { Mass, gram, nearest_gram }
 import ./words
 
 pub const tomato_needs = 3000 * gram
 
-pub fn compost_in(jars: [Harvest]) -> Mass { jars.sum(jar => jar.compost()) }
+// The grams that a player would count, reading the stickers along the sill.
+spec fn on_stickers(jars: [Harvest]) -> Int { jars.sum(jar => nearest_gram(jar.compost())) }
+
+pub fn compost_in(jars: [Harvest]) -> Mass {
+  claim result == on_stickers(jars) * 1000
+
+  jars.sum(jar => jar.compost())
+}
 
 // The jars that it took to ripen the tomatoes, if they're ripe. Later jars don't change the score.
 pub fn winning_jars(jars: [Harvest]) -> [Harvest]? {
+  claim match result {
+    none => on_stickers(jars) < 3000
+    some(won) =>
+      won == jars[..won.size] and on_stickers(won[..won.size - 1]) < 3000 <= on_stickers(won)
+  }
+
   for count in 1..=jars.size {
     if compost_in(jars[..count]) >= tomato_needs { return jars[..count] }
   }

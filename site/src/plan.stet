@@ -27,11 +27,7 @@ pub live refusal = game.bin.refusal(@draft)
 live scraps = Dinner { name: "", caddy: @draft.caddy }
 
 // Working this out takes too long to do at every tick, so it waits until time stands still.
-pub live outlook = if game.is_waiting {
-  none
-} else {
-  forecast.foresee(game.bin, @scraps, @middle)
-}
+pub live outlook = if game.is_waiting { none } else { forecast.foresee(game.bin, @scraps, @middle) }
 
 pub live is_caddy_full = @draft.caddy.size >= most_handfuls
 
