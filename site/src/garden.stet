@@ -12,7 +12,7 @@ spec fn on_stickers(jars: [Harvest]) -> Int { jars.sum(jar => nearest_gram(jar.c
 pub fn compost_in(jars: [Harvest]) -> Mass {
   claim result == on_stickers(jars) * 1000
 
-  jars.sum(jar => jar.compost())
+  jars.sum(jar => nearest_gram(jar.compost())) * gram
 }
 
 // The jars that it took to ripen the tomatoes, if they're ripe. Later jars don't change the score.

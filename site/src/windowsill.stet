@@ -2,7 +2,6 @@
 import ./game
 import ./garden { tomato_needs }
 import ./jar { Jar, JarLabel }
-import ./scrap { gram }
 import ./tomato { Tomato }
 import ./words
 
@@ -29,7 +28,7 @@ pub view Windowsill() {
       } else if game.bin.jars.is_empty() {
         "This seedling needs {words.grams(tomato_needs)} of compost to bear fruit. Your jars will stand beside it."
       } else {
-        "The tomato needs {words.grams(max(gram, tomato_needs - @harvested))} more. Pick a jar to read its label."
+        "The tomato needs {words.grams(tomato_needs - @harvested)} more. Pick a jar to read its label."
       }
     </p>
     <div class="sill">
