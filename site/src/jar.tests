@@ -76,3 +76,18 @@ test "each jar on the sill has its own sticker, and opens its own label" {
     tab.press("escape")
   }
 }
+
+test "a label that was open when another tab started over doesn't come back with the next jar" {
+  set_time_limit(120s)
+  tab = open_bin()
+  tab.click("Harvest 785 g")
+  tab.click("Harvest anyway")
+  tab.press("escape")
+  repaint()
+  tab.click("Read jar 1")
+  tab.store(:local, "worm-bin", json.encode(menu.opening()))
+  repaint()
+  tab.click("Harvest 785 g")
+  tab.click("Harvest anyway")
+  expect read_label(tab) == first_label
+}
