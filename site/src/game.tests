@@ -134,3 +134,30 @@ test "a player whose saved bin can't be read is told so, and its text is kept" {
   helpers.serve(tab)
   expect not tab.is_visible(news) and tab.stored(:local, "worm-bin.unread") == cut_short
 }
+
+test "nothing that was picked before another tab started over is picked again in the new bin" {
+  set_time_limit(120s)
+  var played = menu.opening()
+  played.serve(menu.dinners[0], 2)
+  _ = played.harvest()
+  tab = open_bin()
+  pick = each("the tag", "a pocket", "a jar", "a new jar")
+  if pick != "a new jar" { tab.store(:local, "worm-bin", json.encode(played)) }
+  match pick {
+    "the tag" => tab.click("2 Mar Sunday roast")
+    "a pocket" => tab.press_in(css("#life"), "up")
+    "a jar" => tab.click("Read jar 1")
+    else => {
+      tab.click("Harvest 785 g")
+      tab.click("Harvest anyway")
+    }
+  }
+
+  picked = css("dialog[open], .inspector h3")
+  expect tab.count(picked) == 1
+  for saved in [menu.opening(), played] {
+    tab.store(:local, "worm-bin", json.encode(saved))
+    repaint()
+    expect tab.count(picked) == 0
+  }
+}
