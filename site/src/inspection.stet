@@ -17,6 +17,13 @@ pub live subject = match @chosen {
   else => @chosen
 }
 
+// A new bin comes to have the same layers and meals, which nobody has chosen yet.
+task forget_when_gone {
+  run while @chosen != @subject
+
+  clear()
+}
+
 // Choosing the lens that's already on takes it off.
 pub fn toggle_lens(picked: Lens) {
   @lens = if @lens == picked { none } else { picked }

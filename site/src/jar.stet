@@ -42,6 +42,13 @@ view Stars(count: Size) {
 
 // `number` is the jar's place on the shelf, from 0.
 pub view JarLabel(number: Size, on.close) {
+  // Another tab may start over, and a later jar may then take this one's place.
+  task close_when_gone {
+    run while number >= game.bin.jars.size
+
+    on.close()
+  }
+
   harvest = game.bin.jars.get(number) else return
 
   is_winner = garden.winning_jars(game.bin.jars)?.size == number + 1
