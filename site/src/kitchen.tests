@@ -139,3 +139,22 @@ test "the forecast warns of a dinner that would overheat last night's, and its c
   tab.type("Where to heap it", "5")
   expect tab.texts(css(".outlook .verdict.good")) == ["This layer would stay cool, sweet and airy."]
 }
+
+fn open_on_phone() -> BrowserTab {
+  tab = test_tabs.open_blank_tab()
+  tab.add_touch_screen()
+  tab.set_reduced_motion(true)
+  tab.visit("/")
+  tab.set_frame_rate(2)
+  tab.resize(360, 700)
+  tab
+}
+
+// The browser cancels a touch once it takes it for a scroll.
+test "scrolling with a finger from above the bin doesn't move the heap" {
+  tab = open_on_phone()
+  tab.type("Where to heap it", "7")
+  tab.finger_down(css("#life"), 30.0, 90.0)
+  tab.cancel_touch()
+  expect tab.value("Where to heap it") == "7"
+}
