@@ -158,3 +158,19 @@ test "scrolling with a finger from above the bin doesn't move the heap" {
   tab.cancel_touch()
   expect tab.value("Where to heap it") == "7"
 }
+
+test "a touch anywhere on the bin takes effect if it's finished, and not if it's canceled" {
+  set_time_limit(120s)
+  tab = open_on_phone()
+  for y in [20.0, 90.0, 200.0, 300.0] {
+    tab.type("Where to heap it", "7")
+    picked = css(".inspector h3")
+    for is_finished in [false, true] {
+      before = (tab.value("Where to heap it"), tab.texts(picked))
+      tab.finger_down(css("#life"), 30.0, y)
+      tab.finger_move(css("#life"), 90.0, y)
+      if is_finished { tab.finger_up() } else { tab.cancel_touch() }
+      expect ((tab.value("Where to heap it"), tab.texts(picked)) != before) == is_finished
+    }
+  }
+}
