@@ -1,6 +1,7 @@
 // The bin as it's seen through the glass, with a dated tag on each layer.
 import browser
 import ./game
+import ./grid { Column }
 import ./inspection { Subject }
 import ./painter
 import ./picture/colors { meal_hue }
@@ -35,20 +36,26 @@ fn press_key(event: KeyEvent) {
 }
 
 pub view Scene() {
-  var is_dragging_caddy = false
+  // While the caddy is being dragged, this is where it was picked up.
+  var dragged_from: Column? = none
 
   fn press(point: Point) {
-    @is_dragging_caddy = is_over_bin(point)
+    @dragged_from = if is_over_bin(point) { plan.middle } else { none }
     drag(point)
   }
 
   fn release(point: Point) {
-    if not @is_dragging_caddy { pick(point) }
-    @is_dragging_caddy = false
+    if @dragged_from is none { pick(point) }
+    @dragged_from = none
   }
 
   fn drag(point: Point) {
-    if @is_dragging_caddy { plan.aim(strata.column_at(point.x)) }
+    if @dragged_from is not none { plan.aim(strata.column_at(point.x)) }
+  }
+
+  // The browser cancels a touch that turns out to be a scroll.
+  fn cancel() {
+    if @dragged_from.take() is some(column) { plan.aim(column) }
   }
 
   <div class="scene">
@@ -62,7 +69,7 @@ pub view Scene() {
       on.pointerdown={if event.button == 0 { press(point_of(event)) }}
       on.pointermove={drag(point_of(event))}
       on.pointerup={if event.button == 0 { release(point_of(event)) }}
-      on.pointercancel={@is_dragging_caddy = false}
+      on.pointercancel={cancel()}
       on.mount={await painter.animate(element)}
     ></canvas>
     for layer in reverse game.bin.floor..game.bin.meals.size { <Tag layer={layer}/> }
