@@ -95,6 +95,13 @@ pub fn Bin.serve(edit self, dinner: Dinner, middle: Column) {
     served_in(@scraps) == old served_in(@scraps) + bedding + dinner.caddy.size * handful
   }
 
+  // The layer has the dinner's name and today's date, and nothing else changes but the scraps.
+  claim if succeeds {
+    @meals == old @meals + [Meal { name: dinner.name, day: old @day() }]
+  }
+
+  claim identical(self, Bin { ..old self, meals: @meals, scraps: @scraps })
+
   // The new scraps are put down to the new dinner, and the older ones are left alone.
   claim @scraps.size >= old @scraps.size
   claim every index, scrap in @scraps {
@@ -157,6 +164,7 @@ pub fn Bin.tick(edit self) {
   }
 
   claim @ticks == old @ticks + 1
+  claim @meals == old @meals and @floor == old @floor and @jars == old @jars
   claim every index, before in old @residents {
     spends_tick(old @survey(), old @ticks, before, @residents[index])
   }
@@ -298,7 +306,7 @@ pub fn Bin.harvest(edit self) -> Harvest {
   require @can_harvest()
   claim served_in(@scraps) == old served_in(@scraps)
   claim have_same_books(old @scraps, @scraps)
-  claim @floor == old @floor + 4
+  claim @floor == old @floor + 4 and @meals == old @meals and @ticks == old @ticks
   claim result == old @bottom_tray() and @jars == old @jars + [result]
   claim result.worms
     == (old @residents).count(resident => resident.spot.layer < @floor and resident.stage is :worm)
@@ -309,6 +317,13 @@ pub fn Bin.harvest(edit self) -> Harvest {
     == (old @scraps).sum(scrap => scrap.compost_lying_in(tray))
   claim every share in result.shares {
     share.compost == compost_from(share.meal, old @scraps, tray)
+  }
+
+  // No scrap upstairs is touched.
+  claim every index, before in old @scraps {
+    every spot, portion in before.portions {
+      if spot.layer >= @floor { @scraps[index].portions.get(spot) == portion }
+    }
   }
 
   // Nobody goes missing without being counted, and nobody upstairs is disturbed.
