@@ -1,4 +1,5 @@
 import ./climate { Trouble }
+import ./grid { Column }
 
 const span = Span { floor: 0, top: 6 }
 const heap = Spot { layer: 5, column: 3 }
@@ -71,4 +72,41 @@ test "a harvest renumbers no pocket, so a bin that starts higher has the same cl
   )
   expect higher.climates == Survey(span, [softened(:citrus, 100)], []).climates
   expect higher.climate(Spot { ..heap, layer: 13 }).troubles() == [:sour]
+}
+
+data Pile { kind: Kind, grams: u8, layer: u8, column: Column }
+
+fn Pile.spot(self) -> Spot { Spot { layer: @layer % 6, column: @column } }
+
+// Each pile has a worm on it.
+fn survey_of(piles: [Pile]) -> Survey {
+  scraps = piles.map(pile => softened(pile.kind, pile.grams, spot: pile.spot()))
+  Survey(span, scraps, piles.map(pile => pile.spot()))
+}
+
+test "a bin that's mirrored from left to right has mirrored climates" (piles: List<Pile>) {
+  plain = survey_of(piles)
+  mirrored = survey_of(piles.map(pile => Pile { ..pile, column: 7 - pile.column }))
+  for spot in span.spots() {
+    expect plain.climate(spot) == mirrored.climate(Spot { ..spot, column: 7 - spot.column })
+  }
+}
+
+test "a pile lies in its own pocket, and is felt only nearby or below" (
+  piles: List<Pile>,
+  added: Pile,
+) {
+  (before, after) = (survey_of(piles), survey_of(piles + [added]))
+  for spot in span.spots() {
+    (was, now) = (before.climate(spot), after.climate(spot))
+    (down, across) = (added.spot().layer - spot.layer, (added.column - spot.column).abs())
+    is_here = down == 0 and across == 0
+    expect after.pocket(spot).worms - before.pocket(spot).worms == if is_here { 1 } else { 0 }
+    expect (after.pocket(spot).mass() > before.pocket(spot).mass()) == (is_here and added.grams > 0)
+    expect now.air == was.air or is_here
+    expect now.ph == was.ph or (across == 0 and 0 <= down <= 1)
+    expect now.temperature == was.temperature or down.abs() + across <= 1
+    expect now.moisture == was.moisture or down.abs() + across <= 1
+    expect now.food == was.food or across <= down
+  }
 }
