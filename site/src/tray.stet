@@ -54,10 +54,13 @@ pub view BottomTray() {
 pub fn confirm_early(tray: Harvest) -> Bool {
   claim if result { dialog.confirm returned true }
 
+  loss = "{words.residents(tray.worms, tray.cocoons)} would leave the bin with it, for good."
   detail = if tray.is_vacant() {
     "Nobody is in it, but it's only {tray.ripeness()}% compost."
+  } else if tray.is_ripe() {
+    loss
   } else {
-    "{words.residents(tray.worms, tray.cocoons)} would leave the bin with it, for good."
+    "{loss} The tray is only {tray.ripeness()}% compost."
   }
 
   await dialog.confirm(

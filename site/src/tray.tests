@@ -20,7 +20,7 @@ test "an early harvest asks first, and then reports just who was left in the tra
   expect tab.texts(css(".figure"))[..2] == ["{worms}", "{cocoons}"]
   tab.click(css(".tray button"))
   expect tab.is_visible(
-    "{worms} worms and {cocoons} cocoons would leave the bin with it, for good."
+    "{worms} worms and {cocoons} cocoons would leave the bin with it, for good. The tray is only 85% compost."
   )
   tab.click("Harvest anyway")
   expect tab.texts(css(".census b")) == ["{worms} worms and {cocoons} cocoons"]
