@@ -161,3 +161,28 @@ test "nothing that was picked before another tab started over is picked again in
     expect tab.count(picked) == 0
   }
 }
+
+// These are as the page saved them before there was a second game.
+const first_save: Str = embed "first_save.json"
+
+const first_plan =
+  `{"recipe":1,"draft":{"name":"Half made","caddy":["peelings","melon"]},"middle":6}`
+
+test "a bin from the first version opens with its dinners, worms, jars and half-made dinner" {
+  tab = open_bin()
+  tab.store(:local, "worm-bin", first_save)
+  tab.store(:local, "worm-dinner", first_plan)
+  tab.reload()
+  expect tab.texts(css(".today")) == ["3 Mar morning"]
+  expect tab.texts(css(".tag"))
+    == ["2 Mar Nan's birthday", "27 Feb Potato soup", "22 Feb Pizza night"]
+  expect tab.texts(css(".figure")) == ["35", "3", "11%"]
+  expect tab.texts(css(".sticker")) == ["2 Mar 785 g ☆☆☆"]
+  expect tab.texts(css(".totals"))
+    == ["3,286 g served = 1,237 g food + 29 g worm + 922 g compost + 506 g gas + 592 g water"]
+  expect tab.value("Label it as") == "Half made" and tab.value("Where to heap it") == "6"
+
+  tab.click("Serve 100 g")
+  tab.reload()
+  expect tab.texts(css(".tag"))[..2] == ["3 Mar Half made", "2 Mar Nan's birthday"]
+}

@@ -1,4 +1,7 @@
 // These tests hold the game's balance, so that a change to a rate can't quietly spoil it.
+import codec
+import json
+import sha256
 import ./harvest { Harvest }
 
 // Serves the dinners in turn, `gap` days apart, and harvests whenever that would earn three stars.
@@ -47,4 +50,17 @@ test "a feast every night makes less compost than small, regular meals" {
   careful = perfect_harvests([picnic, soup, roast, stir_fry], 4, 80)
   expect reckless.sum(harvest => harvest.compost())
     < careful.sum(harvest => harvest.compost()) * 4 / 5
+}
+
+// The digest was taken before there was a second game. It covers every scrap, worm and jar.
+test "free play gives the same bin and jars as it always has" {
+  var bin = opening()
+  for turn in 0..20 {
+    if bin.room() == 0 { _ = bin.harvest() }
+    bin.serve(Dinner { name: "Mixed", caddy: dinners[turn % 9].caddy.reversed() }, turn % 8)
+    pass_days(edit bin, 1 + turn % 4)
+  }
+
+  parts = [json.encode(bin.scraps), json.encode(bin.residents), json.encode(bin.jars)]
+  expect bin.jars.size == 4 and codec.hex(sha256.sha256(parts.join(""))[..8]) == "92e26a3eca61e42b"
 }
