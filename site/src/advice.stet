@@ -9,7 +9,7 @@ const days_between_meals = 3
 
 pub fn advise(bin: Bin, survey: Survey) -> Text {
   tray = bin.bottom_tray()
-  layers = bin.meals.size - bin.floor
+  layers = bin.layers.size - bin.floor
   if bin.residents.is_empty() {
     return "No worms are left, so scraps will only rot. Start a new bin, at the foot of the page."
   }
@@ -31,7 +31,7 @@ pub fn advise(bin: Bin, survey: Survey) -> Text {
     return "There's no room for another lure. Wait for a good moment, or accept a few stowaways."
   }
 
-  if bin.room() > 0 and bin.day() - bin.meals[bin.meals.size - 1].day >= days_between_meals {
+  if bin.room() > 0 and bin.day() - bin.last_fed() >= days_between_meals {
     return "The scent from upstairs is fading. Serve a dinner to draw the worms up."
   }
 

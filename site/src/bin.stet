@@ -2,7 +2,7 @@
 import json { Json }
 import ./choice
 import ./climate { room_temperature }
-import ./dinner { Dinner, bedding, handful }
+import ./dinner { Dinner, Handful, bedding, handful, meals_in, scraps_of }
 import ./grid { Column, Span, Spot, columns, layers_per_tray, most_layers, steps_between }
 import ./harvest { Harvest, compost_from }
 import ./noise
@@ -21,32 +21,67 @@ const crowded = 140
 // How much old compost clings to a worm as it changes layers, in milligrams.
 const load = 120
 
+// A dinner, and the day that it was cooked.
 pub data Meal is Json { name: Text, day: Size }
+
+// One serving: the day that it went in, and the meals that it came from, oldest first.
+pub data Layer is Json { day: Size, meals: List<Size> } where meals.size > 0
 
 pub type Refusal = empty_caddy | already_fed | full
 
 pub type Bin {
   pub readonly ticks: Size = 0,
-  // Every meal ever served, oldest first. Those before `floor` have been harvested.
+  // Every meal and every layer that there has been, oldest first. The layers before `floor` have
+  // been harvested.
   pub readonly meals: List<Meal>,
+  pub readonly layers: List<Layer>,
   pub readonly floor: Size = 0,
   pub readonly scraps: List<Scrap>,
   pub readonly residents: List<Resident>,
   pub readonly jars: List<Harvest> = [],
   next_id: Int,
 }
-  claim @floor < @meals.size <= @floor + most_layers
-  claim every resident in @residents { @floor <= resident.spot.layer < @meals.size }
+  claim @floor < @layers.size <= @floor + most_layers
+  claim every resident in @residents { @floor <= resident.spot.layer < @layers.size }
   // No scrap is stranded in a pocket that isn't in the bin, where it could be neither seen nor
   // eaten.
   claim every scrap in @scraps {
-    every spot, _ in scrap.portions { @floor <= spot.layer < @meals.size }
+    every spot, _ in scrap.portions { @floor <= spot.layer < @layers.size }
   }
   claim every scrap in @scraps { scrap.meal < @meals.size }
+  claim every layer in @layers {
+    every meal in layer.meals { meal < @meals.size }
+  }
   // What the scraps' books put down as worm is just what the worms and cocoons weigh.
   claim @residents.sum(resident => resident.mass) == @scraps.sum(scrap => scrap.worm)
 
 pub Bin is Json
+
+// A bin as it was first saved, when each meal was one layer.
+pub type BinV1 {
+  ticks: Size = 0,
+  meals: List<Meal>,
+  floor: Size = 0,
+  scraps: List<Scrap>,
+  residents: List<Resident>,
+  jars: List<Harvest> = [],
+  next_id: Int,
+}
+  claim @floor < @meals.size <= @floor + most_layers
+  claim every resident in @residents { @floor <= resident.spot.layer < @meals.size }
+  claim every scrap in @scraps {
+    every spot, _ in scrap.portions { @floor <= spot.layer < @meals.size }
+  }
+  claim every scrap in @scraps { scrap.meal < @meals.size }
+  claim @residents.sum(resident => resident.mass) == @scraps.sum(scrap => scrap.worm)
+
+pub BinV1 is Json
+
+pub fn BinV1.with_layers(take self) -> Bin {
+  BinV1 { ticks, meals, floor, scraps, residents, jars, next_id } = take self
+  layers = List.filled_by(meals.size, meal => Layer { day: meals[meal].day, meals: [meal] })
+  Bin { ticks, meals, layers, floor, scraps, residents, jars, next_id }
+}
 
 // The founders hatch into the first meal too small to weigh, so all of a worm comes from scraps.
 pub fn Bin.new(first: Dinner, founders: Size) -> Bin {
@@ -59,7 +94,8 @@ pub fn Bin.new(first: Dinner, founders: Size) -> Bin {
 
   Bin {
     meals: [Meal { name: first.name, day: 0 }],
-    scraps: first.scraps(0, 3),
+    layers: [Layer { day: 0, meals: [0] }],
+    scraps: scraps_of(first.handfuls_as(0), 0, 0, 3),
     residents,
     next_id: founders,
   }
@@ -67,29 +103,53 @@ pub fn Bin.new(first: Dinner, founders: Size) -> Bin {
 
 pub fn Bin.day(self) -> Size { @ticks / ticks_per_day }
 
-pub fn Bin.span(self) -> Span { Span { floor: @floor, top: @meals.size } }
+pub fn Bin.span(self) -> Span { Span { floor: @floor, top: @layers.size } }
 
 pub fn Bin.survey(self) -> Survey {
   Survey(@span(), @scraps, @residents.filter(resident => resident.is_worm()).map(worm => worm.spot))
 }
 
-// How many more dinners fit before a tray has to come out.
-pub fn Bin.room(self) -> Size { @floor + most_layers - @meals.size }
+// How many more layers fit before a tray has to come out.
+pub fn Bin.room(self) -> Size { @floor + most_layers - @layers.size }
 
-// Why this dinner can't be served now, if it can't.
-pub fn Bin.refusal(self, dinner: Dinner) -> Refusal? {
-  spec is_fed = @meals[@meals.size - 1].day == @ticks / 4
-  claim (result is none) == (@meals.size - @floor < 12 and not is_fed and dinner.caddy.size > 0)
+pub fn Bin.last_fed(self) -> Size { @layers[@layers.size - 1].day }
+
+// Why this many handfuls can't be served now, if they can't.
+pub fn Bin.refusal(self, handfuls: Size) -> Refusal? {
+  spec is_fed = @layers[@layers.size - 1].day == @ticks / 4
+  claim (result is none) == (@layers.size - @floor < 12 and not is_fed and handfuls > 0)
 
   if @room() == 0 { return :full }
-  if @meals[@meals.size - 1].day == @day() { return :already_fed }
-  if dinner.caddy.is_empty() { return :empty_caddy }
+  if @last_fed() == @day() { return :already_fed }
+  if handfuls == 0 { return :empty_caddy }
   none
 }
 
-// Adds a layer, with the dinner's scraps heaped over the column `middle`.
+// Puts a meal on the books under today's date, and returns its number. None of it is served yet.
+pub fn Bin.add_meal(edit self, name: Str) -> Size {
+  claim result == old @meals.size and @meals == old @meals + [Meal { name, day: old @day() }]
+  claim identical(self, Bin { ..old self, meals: @meals })
+
+  @meals.push(Meal { name, day: @day() })
+  @meals.size - 1
+}
+
+// Adds a layer, with the handfuls heaped over the column `middle`.
+pub fn Bin.add_layer(edit self, handfuls: [Handful], middle: Column) {
+  require every item in handfuls { item.meal < @meals.size }
+  claim fails == (old @refusal(handfuls.size) is not none)
+  claim if fails { identical(self, old self) }
+  claim identical(self, Bin { ..old self, layers: @layers, scraps: @scraps })
+
+  if @refusal(handfuls.size) is some(refusal) { fail refusal }
+  layer = Layer { day: @day(), meals: meals_in(handfuls) }
+  @scraps.append(scraps_of(handfuls, layer.meals[0], @layers.size, middle))
+  @layers.push(layer)
+}
+
+// Cooks a dinner and serves all of it, as one layer.
 pub fn Bin.serve(edit self, dinner: Dinner, middle: Column) {
-  claim fails == (old @refusal(dinner) is not none)
+  claim fails == (old @refusal(dinner.caddy.size) is not none)
   claim if fails { identical(self, old self) }
   claim if succeeds {
     served_in(@scraps) == old served_in(@scraps) + bedding + dinner.caddy.size * handful
@@ -98,9 +158,10 @@ pub fn Bin.serve(edit self, dinner: Dinner, middle: Column) {
   // The layer has the dinner's name and today's date, and nothing else changes but the scraps.
   claim if succeeds {
     @meals == old @meals + [Meal { name: dinner.name, day: old @day() }]
+      and @layers == old @layers + [Layer { day: old @day(), meals: [old @meals.size] }]
   }
 
-  claim identical(self, Bin { ..old self, meals: @meals, scraps: @scraps })
+  claim identical(self, Bin { ..old self, meals: @meals, layers: @layers, scraps: @scraps })
 
   // The new scraps are put down to the new dinner, and the older ones are left alone.
   claim @scraps.size >= old @scraps.size
@@ -112,10 +173,9 @@ pub fn Bin.serve(edit self, dinner: Dinner, middle: Column) {
     }
   }
 
-  if @refusal(dinner) is some(refusal) { fail refusal }
-  meal = Meal { name: dinner.name, day: @day() }
-  @scraps.append(dinner.scraps(@meals.size, middle))
-  @meals.push(meal)
+  if @refusal(dinner.caddy.size) is some(refusal) { fail refusal }
+  meal = @add_meal(dinner.name)
+  @add_layer(dinner.handfuls_as(meal), middle)
 }
 
 spec fn served_in(scraps: [Scrap]) -> Int { scraps.sum(scrap => scrap.served) }
@@ -164,7 +224,10 @@ pub fn Bin.tick(edit self) {
   }
 
   claim @ticks == old @ticks + 1
-  claim @meals == old @meals and @floor == old @floor and @jars == old @jars
+  claim @meals == old @meals
+    and @layers == old @layers
+    and @floor == old @floor
+    and @jars == old @jars
   claim every index, before in old @residents {
     spends_tick(old @survey(), old @ticks, before, @residents[index])
   }
@@ -299,14 +362,17 @@ pub fn Bin.bottom_tray(self) -> Harvest {
 }
 
 // The worms need somewhere to live, so the only tray in use can't be taken.
-pub fn Bin.can_harvest(self) -> Bool { @meals.size > @floor + layers_per_tray }
+pub fn Bin.can_harvest(self) -> Bool { @layers.size > @floor + layers_per_tray }
 
 // Takes out the bottom tray, with anyone who's still in it.
 pub fn Bin.harvest(edit self) -> Harvest {
   require @can_harvest()
   claim served_in(@scraps) == old served_in(@scraps)
   claim have_same_books(old @scraps, @scraps)
-  claim @floor == old @floor + 4 and @meals == old @meals and @ticks == old @ticks
+  claim @floor == old @floor + 4
+    and @meals == old @meals
+    and @layers == old @layers
+    and @ticks == old @ticks
   claim result == old @bottom_tray() and @jars == old @jars + [result]
   claim result.worms
     == (old @residents).count(resident => resident.spot.layer < @floor and resident.stage is :worm)

@@ -92,7 +92,7 @@ test "whatever is served, the pockets and the jars hold what the books say" (tur
   for turn in turns[..min(turns.size, 14)] {
     for _ in 0..4 + turn.ticks % 4 { bin.tick() }
     dinner = Dinner { name: "Dinner", caddy: turn.caddy }
-    if bin.refusal(dinner) is none {
+    if bin.refusal(dinner.caddy.size) is none {
       bin.serve(dinner, turn.middle)
       served += 48_000 + 50_000 * turn.caddy.size
     }
@@ -171,4 +171,16 @@ fn play(edit bin: Bin, tick: Int) {
   bin.tick()
   if tick % 16 == 0 { bin.serve(soup, tick / 16) }
   if tick == 100 { _ = bin.harvest() }
+}
+
+test "a layer can mix meals, and a meal can be spread over layers" {
+  var bin = Bin(soup, 0)
+  (stew, salad) = (bin.add_meal("Stew"), bin.add_meal("Salad"))
+  (peel, leaf) = (Handful { meal: stew, kind: :peelings }, Handful { meal: salad, kind: :greens })
+  pass_days(edit bin, 1)
+  bin.add_layer([leaf, peel, Handful { ..peel, meal: salad }, peel], 3)
+  pass_days(edit bin, 2)
+  bin.add_layer([leaf], 3)
+  expect bin.layers[1..] == [Layer { day: 1, meals: [1, 2] }, Layer { day: 3, meals: [2] }]
+  expect bin.fate_of(stew).total() == 148_000 and bin.fate_of(salad).total() == 198_000
 }

@@ -15,7 +15,7 @@ pub view PocketDetails(spot: Spot) {
   worms = here.count(resident => resident.is_worm())
 
   <h3>
-    "Layer of {words.date(game.bin.meals[spot.layer].day)}, pocket {spot.column + 1} of {columns}"
+    "Layer of {words.date(game.bin.layers[spot.layer].day)}, pocket {spot.column + 1} of {columns}"
   </h3>
   <p class="occupants"><b>{words.residents(worms, here.size - worms)}</b></p>
   <dl class="readings">

@@ -19,6 +19,24 @@ pub fn Dinner.handfuls(self, kind: Kind) -> Size { @caddy.count(other => other =
 
 pub fn Dinner.mass(self) -> Mass { @caddy.size * handful }
 
+// A handful of scraps, and the meal that it came from.
+pub data Handful is Json { meal: Size, kind: Kind }
+
+// This dinner's handfuls, put down to `meal`, in the order of the kitchen's list.
+pub fn Dinner.handfuls_as(self, meal: Size) -> List<Handful> {
+  @caddy.map(kind => Handful { meal, kind }).sorted_by(item => Int(item.kind))
+}
+
+// The meals that some handfuls came from, oldest first.
+pub fn meals_in(handfuls: [Handful]) -> List<Size> {
+  var meals = List<Size>()
+  for item in handfuls {
+    if not meals.has(item.meal) { meals.push(item.meal) }
+  }
+
+  meals.sorted()
+}
+
 // A heap is five pockets wide. Against a wall it has less room, and so is deeper.
 fn heap(mass: Mass, middle: Column) -> [Mass; columns] {
   claim result.sum() == mass
@@ -34,23 +52,23 @@ fn heap(mass: Mass, middle: Column) -> [Mass; columns] {
   amounts
 }
 
-// The scraps of a new layer: its bedding, and then a heap of each kind that's in the caddy.
-pub fn Dinner.scraps(self, meal: Size, middle: Column) -> List<Scrap> {
-  claim result.sum(scrap => scrap.served) == bedding + @caddy.size * handful
+// The scraps of a new layer: its bedding, which is put down to the meal `oldest`, and then a heap
+// for each meal's handfuls of each kind.
+pub fn scraps_of(handfuls: [Handful], oldest: Size, layer: Size, middle: Column) -> List<Scrap> {
+  claim result.sum(scrap => scrap.served) == bedding + handfuls.size * handful
   claim every scrap in result {
-    scrap.meal == meal
+    (scrap.meal == oldest or handfuls.any(item => item.meal == scrap.meal))
       and scrap.worm == 0
-      and every spot, _ in scrap.portions { spot.layer == meal }
+      and every spot, _ in scrap.portions { spot.layer == layer }
   }
 
-  var scraps: List<Scrap> = [Scrap(:paper, meal, [bedding_per_pocket; columns])]
-  for index, kind in Kind.all {
-    invariant scraps.sum(scrap => scrap.served)
-      == bedding + @caddy.count(item => Int(item) < index) * handful
-
-    if @handfuls(kind) > 0 {
-      scraps.push(Scrap(kind, meal, heap(@handfuls(kind) * handful, middle)))
-    }
+  var scraps: List<Scrap> = [Scrap(:paper, oldest, layer, [bedding_per_pocket; columns])]
+  var rest: List<Handful> = handfuls
+  while not rest.is_empty() {
+    next = copy rest[0]
+    mass = rest.count(item => item == next) * handful
+    scraps.push(Scrap(next.kind, next.meal, layer, heap(mass, middle)))
+    rest = rest.filter(item => item != next)
   }
 
   scraps
@@ -62,6 +80,6 @@ expect heap(10, 6) == [0, 0, 0, 0, 1, 2, 4, 3]
 
 test "a dinner makes one scrap of each kind, over a bed of paper" {
   dinner = Dinner { name: "Brunch", caddy: [:coffee, :melon, :coffee] }
-  expect dinner.scraps(0, 4).map(scrap => (scrap.kind, scrap.served))
+  expect scraps_of(dinner.handfuls_as(0), 0, 0, 4).map(scrap => (scrap.kind, scrap.served))
     == [(:paper, 48_000), (:melon, 50_000), (:coffee, 100_000)]
 }

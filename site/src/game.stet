@@ -5,14 +5,16 @@ import ./bin as bins { Bin, ticks_per_day }
 import ./dinner { Dinner }
 import ./grid { Column }
 import ./harvest as harvests { Harvest }
+import ./home as homes { Home }
 import ./menu
 
 const tick_length = 300ms
 
 // Every tab shows the one saved bin. If another tab plays on, this one stops and follows it.
-live saved = storage.slot<Bin?>("worm-bin", none, on.outside_change: pause())
+live saved = storage.slot<Home?>("worm-bin", none, on.outside_change: pause())
 
-pub live bin = @saved.value else menu.opening()
+live home = @saved.value else Home(menu.opening())
+pub live bin = @home.bin
 pub live has_lost_save = @saved.is_unreadable and @saved.value is none
 pub live survey = @bin.survey()
 pub live tray = @bin.bottom_tray()
@@ -28,7 +30,7 @@ pub fn pause() { @ticks_to_wait = 0 }
 
 pub fn start_over() {
   pause()
-  @saved.set(menu.opening())
+  @saved.set(Home(menu.opening()))
 }
 
 // Saves the bin that a move has led to. A tab that was frozen may have missed another's moves, and
@@ -37,7 +39,7 @@ fn move_to(next: Bin) -> Bool {
   known = copy @saved.value
   is_saved = @saved.change(newest => {
     if newest != known { return false }
-    newest = next
+    newest = Home(next)
     true
   })
 

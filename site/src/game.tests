@@ -1,4 +1,3 @@
-import json
 import test_tabs { css }
 import ./helpers { let_days_pass, open_bin, repaint }
 
@@ -28,7 +27,7 @@ test "a second tab follows the first, and both may wait at once without losing a
 test "a saved bin whose books don't balance is refused" {
   var kept = menu.opening()
   kept.tick()
-  honest = json.encode(kept)
+  honest = helpers.as_saved(kept)
   forged = honest.replace(`"served":48000`, `"served":48001`)
   for (text, today) in [(honest, "2 Mar afternoon"), (forged, "2 Mar morning")] {
     tab = open_bin()
@@ -72,7 +71,7 @@ test "a tab that missed another's dinner and harvest doesn't save over them" {
   elsewhere.serve(menu.dinners[1], 2)
   _ = elsewhere.harvest()
   tab = open_bin()
-  tab.store(:local, "worm-bin", json.encode(elsewhere), is_heard: false)
+  tab.store(:local, "worm-bin", helpers.as_saved(elsewhere), is_heard: false)
   tab.click("Wait a day")
   let_days_pass(1)
   tab.reload()
@@ -84,7 +83,7 @@ test "whatever the move, a tab that's behind catches up and says so, and can the
   move = each("Wait a day", "Serve 600 g", "Harvest 785 g")
   var elsewhere = menu.opening()
   elsewhere.tick()
-  newest = json.encode(elsewhere)
+  newest = helpers.as_saved(elsewhere)
   tab = open_bin()
   tab.store(:local, "worm-bin", newest, is_heard: false)
   tab.click(move)
@@ -142,7 +141,7 @@ test "nothing that was picked before another tab started over is picked again in
   _ = played.harvest()
   tab = open_bin()
   pick = each("the tag", "a pocket", "a jar", "a new jar")
-  if pick != "a new jar" { tab.store(:local, "worm-bin", json.encode(played)) }
+  if pick != "a new jar" { tab.store(:local, "worm-bin", helpers.as_saved(played)) }
   match pick {
     "the tag" => tab.click("2 Mar Sunday roast")
     "a pocket" => tab.press_in(css("#life"), "up")
@@ -156,7 +155,7 @@ test "nothing that was picked before another tab started over is picked again in
   picked = css("dialog[open], .inspector h3")
   expect tab.count(picked) == 1
   for saved in [menu.opening(), played] {
-    tab.store(:local, "worm-bin", json.encode(saved))
+    tab.store(:local, "worm-bin", helpers.as_saved(saved))
     repaint()
     expect tab.count(picked) == 0
   }

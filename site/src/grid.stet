@@ -1,4 +1,4 @@
-// The shape of the bin. Each meal makes a layer, and each layer is a row of pockets.
+// The shape of the bin. Each serving makes a layer, and each layer is a row of pockets.
 import json { Json }
 
 pub const columns = 8
@@ -8,8 +8,8 @@ pub const most_layers = trays * layers_per_tray
 
 pub type Column = Int where 0 <= it < columns
 
-// A pocket's address. Layers are numbered from the first meal ever served, so a harvest changes no
-// address, and a layer's number is also its meal's.
+// A pocket's address. Layers are numbered from the first ever served, so a harvest changes no
+// address.
 pub data Spot is Json { layer: Size, column: Column }
 
 // The layers that are in the bin, from `floor` up to but not including `top`.

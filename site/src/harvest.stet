@@ -45,7 +45,7 @@ pub spec fn compost_from(meal: Int, scraps: [Scrap], tray: Span) -> Int {
   scraps.sum(scrap => if scrap.meal == meal { scrap.compost_lying_in(tray) } else { 0 })
 }
 
-// `meals` is how many have been served. Any of them may be on the label, since worms carry compost
+// `meals` is how many there have been. Any of them may be on the label, since worms carry compost
 // from tray to tray.
 pub fn Harvest.new(
   day: Size,

@@ -10,7 +10,7 @@ fn at(layer: Size, stage: Stage) -> Resident {
 // Ten grams of melon, of which a worm has eaten one and cast 520 mg in `cast_in`.
 fn nibbled(meal: Size, cast_in: Size) -> Scrap {
   spot = Spot { layer: meal, column: 0 }
-  var scrap = Scrap(:melon, meal, [10_000, 0, 0, 0, 0, 0, 0, 0])
+  var scrap = Scrap(:melon, meal, meal, [10_000, 0, 0, 0, 0, 0, 0, 0])
   scrap.decay(spot, 0)
   _ = scrap.digest(spot, Spot { layer: cast_in, column: 0 }, 1000, 0)
   scrap

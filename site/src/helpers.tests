@@ -1,5 +1,8 @@
 // What the page tests share.
+import json
 import test_tabs { BrowserTab, TestColor, css, open_blank_tab, wait }
+import ./bin { Bin }
+import ./home { Home }
 import ./picture/strata { Point }
 
 // Few frames and no gliding keep the tests quick, and their pictures exact.
@@ -10,6 +13,9 @@ pub fn open_bin() -> BrowserTab {
   tab.set_frame_rate(2)
   tab
 }
+
+// What the page saves for this bin, in free play.
+pub fn as_saved(bin: Bin) -> Text { json.encode(Home(bin)) }
 
 pub fn let_days_pass(days: Int) { wait(1200ms * days + 100ms) }
 

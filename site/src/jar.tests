@@ -1,4 +1,3 @@
-import json
 import test_tabs { BrowserTab, css }
 import ./bin { ticks_per_day }
 import ./helpers { open_bin, repaint }
@@ -17,7 +16,7 @@ fn fill_three_jars() -> BrowserTab {
   }
 
   tab = open_bin()
-  tab.store(:local, "worm-bin", json.encode(played))
+  tab.store(:local, "worm-bin", helpers.as_saved(played))
   tab.click("Harvest 220 g")
   tab.click("Harvest anyway")
   tab
@@ -85,7 +84,7 @@ test "a label that was open when another tab started over doesn't come back with
   tab.press("escape")
   repaint()
   tab.click("Read jar 1")
-  tab.store(:local, "worm-bin", json.encode(menu.opening()))
+  tab.store(:local, "worm-bin", helpers.as_saved(menu.opening()))
   repaint()
   tab.click("Harvest 785 g")
   tab.click("Harvest anyway")

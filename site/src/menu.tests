@@ -11,7 +11,7 @@ fn perfect_harvests(plan: [Dinner], gap: Int, days: Int) -> List<Harvest> {
     if bin.can_harvest() and bin.bottom_tray().stars() == 3 { harvests.push(bin.harvest()) }
 
     turn = day / gap
-    if day % gap == 0 and bin.refusal(soup) is none {
+    if day % gap == 0 and bin.refusal(soup.caddy.size) is none {
       bin.serve(plan[turn % plan.size], 2 + turn % 2 * 3)
     }
 
@@ -24,7 +24,7 @@ fn perfect_harvests(plan: [Dinner], gap: Int, days: Int) -> List<Harvest> {
 test "the opening has a ripening tray with residents to coax out, and no trouble" {
   bin = opening()
   tray = bin.bottom_tray()
-  expect bin.can_harvest() and bin.refusal(soup) is none
+  expect bin.can_harvest() and bin.refusal(soup.caddy.size) is none
   expect tray.worms > 0 and tray.cocoons > 0 and 80 <= tray.ripeness() < 90
   expect bin.survey().climates.all(climate => climate.is_safe())
 }

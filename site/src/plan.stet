@@ -21,7 +21,7 @@ pub live middle = @saved.value.middle
 pub var servings = 0
 pub var last_served = menu.dinners[0]
 
-pub live refusal = game.bin.refusal(@draft)
+pub live refusal = game.bin.refusal(@draft.caddy.size)
 
 // The name is left out, so that typing it doesn't run the forecast again at each key.
 live scraps = Dinner { name: "", caddy: @draft.caddy }

@@ -72,7 +72,7 @@ pub view Scene() {
       on.pointercancel={cancel()}
       on.mount={await painter.animate(element)}
     ></canvas>
-    for layer in reverse game.bin.floor..game.bin.meals.size { <Tag layer={layer}/> }
+    for layer in reverse game.bin.floor..game.bin.layers.size { <Tag layer={layer}/> }
   </div>
 }
 

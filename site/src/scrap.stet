@@ -109,20 +109,20 @@ pub spec fn Books.can_follow(self, before: Books) -> Bool {
     and @water >= before.water
 }
 
-// Lays a scrap in its meal's layer, with `amounts` of it in the pockets from left to right.
-pub fn Scrap.new(kind: Kind, meal: Size, amounts: [Mass; columns]) -> Scrap {
+// Lays a scrap in a layer, with `amounts` of it in the pockets from left to right.
+pub fn Scrap.new(kind: Kind, meal: Size, layer: Size, amounts: [Mass; columns]) -> Scrap {
   claim result.served == amounts.sum() and result.worm == 0
   claim result.books().food == result.served
   claim result.meal == meal and result.kind == kind
-  claim every spot, _ in result.portions { spot.layer == meal }
+  claim every spot, _ in result.portions { spot.layer == layer }
 
   var portions = Map<Spot, Portion>()
   for column, firm in amounts {
     invariant held_in(portions) == amounts[..column].sum()
     invariant portions.values().sum(portion => portion.compost) == 0
-    invariant every spot, _ in portions { spot.layer == meal and spot.column < column }
+    invariant every spot, _ in portions { spot.layer == layer and spot.column < column }
 
-    if firm > 0 { portions[Spot { layer: meal, column }] = Portion { firm } }
+    if firm > 0 { portions[Spot { layer, column }] = Portion { firm } }
   }
 
   Scrap { kind, meal, served: amounts.sum(), portions }

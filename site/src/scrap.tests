@@ -1,7 +1,7 @@
 const here = Spot { layer: 3, column: 0 }
 const upstairs = Spot { layer: 4, column: 0 }
 
-fn lump(kind: Kind) -> Scrap { Scrap(kind, 3, [100 * gram, 0, 0, 0, 0, 0, 0, 0]) }
+fn lump(kind: Kind) -> Scrap { Scrap(kind, 3, 3, [100 * gram, 0, 0, 0, 0, 0, 0, 0]) }
 
 fn aged(kind: Kind, ticks: Int, warmth: Size = 0) -> Scrap {
   var scrap = lump(kind)
@@ -10,7 +10,7 @@ fn aged(kind: Kind, ticks: Int, warmth: Size = 0) -> Scrap {
 }
 
 test "a scrap starts out firm, in the pockets where it was laid" {
-  scrap = Scrap(:peelings, 0, [0, 333, 333, 334, 0, 0, 0, 0])
+  scrap = Scrap(:peelings, 0, 0, [0, 333, 333, 334, 0, 0, 0, 0])
   expect scrap.portions.map((spot, portion) => (spot.column, portion.firm))
     == [(1, 333), (2, 333), (3, 334)]
 }

@@ -8,7 +8,7 @@ const heap = Spot { layer: 5, column: 3 }
 fn softened(kind: Kind, grams: Size, spot: Spot = heap) -> Scrap {
   var amounts: [Mass; columns] = [0; columns]
   amounts[spot.column] = grams * gram
-  var scrap = Scrap(kind, spot.layer, amounts)
+  var scrap = Scrap(kind, spot.layer, spot.layer, amounts)
   for _ in 0..12 { scrap.decay(spot, 0) }
   scrap
 }

@@ -1,4 +1,3 @@
-import json
 import test_tabs { BrowserTab, css }
 import ./bin { Bin }
 import ./helpers { coax_everyone_up, let_days_pass, open_bin, repaint }
@@ -50,7 +49,7 @@ test "time stops while the question is open, and the tray stays if the answer is
 
 fn open_saved(saved: Bin) -> BrowserTab {
   tab = open_bin()
-  tab.store(:local, "worm-bin", json.encode(saved))
+  tab.store(:local, "worm-bin", helpers.as_saved(saved))
   tab
 }
 

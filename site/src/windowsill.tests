@@ -43,7 +43,7 @@ fn nearly_won() -> Bin {
 test "the jar that brings the compost to three kilos ripens the tomatoes" {
   played = nearly_won()
   tab = open_bin()
-  tab.store(:local, "worm-bin", json.encode(played))
+  tab.store(:local, "worm-bin", helpers.as_saved(played))
   expect tab.is_visible(role(:img, "A tomato plant with green fruit"))
   tab.click(css(".tray .primary"))
   news = "The tomatoes are ripe! It took {played.day() - 29} days"
@@ -66,7 +66,7 @@ fn open_with_jars(milligrams: [Size]) -> BrowserTab {
   })
 
   tab = open_bin()
-  saved = json.encode(menu.opening()).replace(`"jars":[]`, "\"jars\":{json.encode(jars)}")
+  saved = helpers.as_saved(menu.opening()).replace(`"jars":[]`, "\"jars\":{json.encode(jars)}")
   tab.store(:local, "worm-bin", saved)
   tab
 }

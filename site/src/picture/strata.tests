@@ -19,7 +19,7 @@ test "the air, the rails and the wall are in no pocket" {
 
 test "the largest heaps stay inside their trays" {
   var bin = menu.opening()
-  while bin.refusal(menu.dinners[0]) is none {
+  while bin.refusal(menu.dinners[0].caddy.size) is none {
     bin.serve(dinner.Dinner { name: "Feast", caddy: List.filled(16, :peelings) }, 0)
     for _ in 0..4 { bin.tick() }
     strata = Strata(bin.survey())
