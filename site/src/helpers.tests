@@ -3,6 +3,7 @@ import json
 import test_tabs { BrowserTab, TestColor, css, open_blank_tab, wait }
 import ./bin { Bin }
 import ./home { Home }
+import ./kinds { Kind }
 import ./picture/strata { Point }
 
 // Few frames and no gliding keep the tests quick, and their pictures exact.
@@ -45,4 +46,13 @@ pub fn coax_everyone_up(tab: BrowserTab) {
     for _ in 0..3 { tab.click("Wait a day") }
     let_days_pass(3)
   }
+}
+
+pub fn pass_ticks(edit home: Home, ticks: Int) {
+  for _ in 0..ticks { home.tick() }
+}
+
+pub fn serve_handfuls(edit home: Home, kinds: [Kind]) {
+  for kind in kinds { home.pick(kind) }
+  home.serve_caddy(2)
 }

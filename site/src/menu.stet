@@ -30,6 +30,9 @@ pub const dinners: List<Dinner> = [
   fruit_salad,
 ]
 
+// A dinner's place on the menu.
+pub type Recipe = Int where 0 <= it < dinners.size
+
 const founders = 48
 
 // Each of the last keeper's meals, with where it went and how many days passed before the next.

@@ -1,0 +1,161 @@
+import ./bin { Layer, Refusal }
+import ./helpers { pass_ticks, serve_handfuls }
+import ./noise
+
+const roast = 6
+const soup = 7
+
+fn pail_of(home: Home) -> Pail { home.house?.pail else panic("this is free play") }
+
+// A dinner's grams served, in the pail and thrown out.
+fn grams_of(home: Home, meal: Size) -> (Int, Int, Int) {
+  (
+    home.bin.fate_of(meal).total() / 1000,
+    50 * pail_of(home).waiting.count(item => item.meal == meal),
+    50 * pail_of(home).thrown_out.count(item => item.meal == meal),
+  )
+}
+
+fn wait_for_stop(edit home: Home) -> Int {
+  home.tick()
+  while not home.is_last_chance() { home.tick() }
+  home.bin.ticks
+}
+
+fn night_of_march(date: Int) -> Int { (menu.opening_day + date - 2) * 4 + 3 }
+
+test "both games open on the same bin, and keeping house has its first dinner in the pail" {
+  (free, home) = (start(none), start(0))
+  expect free.bin == menu.opening() and free.house is none
+  expect home.bin.scraps == free.bin.scraps and home.bin.residents == free.bin.residents
+  expect pail_of(home).waiting.map(item => item.kind) == menu.dinners[0].caddy
+  expect grams_of(home, roast) == (0, 600, 0) and pail_of(home).caddy == []
+}
+
+test "a caddy that isn't served shrinks with the overflow" {
+  var home = start(0)
+  expect wait_for_stop(edit home) == night_of_march(7) and pail_of(home).waiting.size == 19
+  expect home.next_overflow() == List.filled(4, Handful { meal: roast, kind: :peelings })
+  for _ in 0..12 { home.pick(:peelings) }
+  home.tick()
+  expect pail_of(home).waiting.size == 20 and pail_of(home).caddy == List.filled(8, Kind.peelings)
+  expect grams_of(home, roast) == (0, 400, 200)
+}
+
+test "nine peelings make one layer of two dinners, and the older has the bedding" {
+  var home = start(0)
+  _ = wait_for_stop(edit home)
+  serve_handfuls(edit home, List.filled(9, Kind.peelings))
+  expect home.bin.layers[6..] == [Layer { day: menu.opening_day + 5, meals: [roast, soup] }]
+  expect grams_of(home, roast) == (398, 250, 0) and grams_of(home, soup) == (100, 250, 0)
+  home.tick()
+  expect pail_of(home).waiting.size == 15 and pail_of(home).thrown_out == []
+}
+
+test "a serving that's refused leaves the pail and the caddy as they were" {
+  var home = start(0)
+  expect home.serve_caddy(2) fails Refusal.empty_caddy
+  serve_handfuls(edit home, [:bread])
+  home.pick(:coffee)
+  before = copy home
+  expect home.serve_caddy(2) fails Refusal.already_fed
+  expect home == before
+}
+
+test "a full bin has no last chance" {
+  var home = start(0)
+  for _ in 0..6 {
+    serve_handfuls(edit home, [:peelings])
+    pass_ticks(edit home, 4)
+  }
+
+  expect home.bin.room() == 0 and pail_of(home).waiting.size == 18
+  pass_ticks(edit home, 11)
+  expect home.bin.ticks == night_of_march(10) and not home.is_last_chance()
+  home.tick()
+  expect grams_of(home, roast) == (588, 0, 300)
+}
+
+test "a bin that was fed that day has no last chance, and one fed the day before has" {
+  (date, is_offered) = each((6, true), (7, false))
+  var home = start(0)
+  pass_ticks(edit home, (date - 2) * 4)
+  serve_handfuls(edit home, [:bread])
+  pass_ticks(edit home, night_of_march(7) - home.bin.ticks)
+  expect home.next_overflow().size == 3 and home.is_last_chance() == is_offered
+}
+
+test "a pail that's filled exactly loses nothing, and a dinner's peelings go before its melon" {
+  var home = start(8)
+  expect wait_for_stop(edit home) == night_of_march(7)
+  expect pail_of(home).waiting.size == 20 and pail_of(home).thrown_out == []
+  expect home.next_overflow().map(item => item.kind) == [Kind.peelings] + List.filled(6, Kind.melon)
+}
+
+// The rules again, with a row of counts for each dinner in place of a queue.
+data Model { pail: List<List<Int>> = [], served: List<Int> = [], thrown_out: List<Int> = [] }
+
+fn Model.has(self, kind: Kind) -> Int { @pail.sum(row => row[Int(kind)]) }
+
+fn Model.cook(edit self, dinner: Dinner) {
+  @pail.push(Kind.all.map(kind => Int(dinner.handfuls(kind))))
+  @served.push(0)
+  @thrown_out.push(0)
+  for meal in 0..@pail.size {
+    for kind in 0..8 {
+      lost = (@pail.sum(row => row.sum()) - 20).clamp(0, @pail[meal][kind])
+      @pail[meal][kind] -= lost
+      @thrown_out[meal] += 50 * lost
+    }
+  }
+}
+
+fn Model.serve(edit self, take caddy: List<Int>) {
+  var bedding = 48
+  for meal in 0..@pail.size {
+    for kind in 0..8 {
+      taken = min(caddy[kind], @pail[meal][kind])
+      caddy[kind] -= taken
+      @pail[meal][kind] -= taken
+      if taken > 0 { @served[meal] += 50 * taken + replace(edit bedding, 0) }
+    }
+  }
+}
+
+test "over two months of odd moves, every dinner's grams are where a plain model has them" {
+  set_time_limit(120s)
+  first: Recipe = each(0..9)
+  var home = start(first), model = Model {}, caddy = List.filled(8, 0)
+  model.cook(menu.dinners[first])
+  for tick in 1..=240 {
+    for salt in 0..noise.roll(tick, first, 2 + first) {
+      kind = Kind.all[noise.roll(tick, 100 + salt, 8)]
+      home.pick(kind)
+      if caddy.sum() < 16 {
+        caddy[Int(kind)] = min(caddy[Int(kind)] + 1, model.has(kind))
+      }
+    }
+
+    if noise.roll(tick, 50 + first, 16) == 0 and home.bin.refusal(caddy.sum()) is none {
+      home.serve_caddy(tick % 8)
+      model.serve(replace(edit caddy, List.filled(8, 0)))
+    }
+
+    if home.bin.room() == 0 { home.harvest() }
+    home.tick()
+    if tick % 12 == 0 {
+      model.cook(menu.dinners[(first + tick / 12) % 9])
+      caddy = Kind.all.map(kind => min(caddy[Int(kind)], model.has(kind)))
+      home = json.decode<Home>(json.encode(home))
+    }
+
+    expect Kind.all.map(kind => Int(pail_of(home).caddy.count(other => other == kind))) == caddy
+    expect home.bin.meals.size == 6 + model.pail.size
+    for index, row in model.pail {
+      expect grams_of(home, 6 + index)
+        == (model.served[index], 50 * row.sum(), model.thrown_out[index])
+    }
+  }
+
+  expect model.thrown_out.sum() > 0 and home.bin.jars.size > 0
+}
