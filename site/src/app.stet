@@ -5,10 +5,9 @@ import ./bin { Bin }
 import ./books { Books }
 import ./calendar { Calendar }
 import ./game
-import ./inspection
 import ./inspector { Inspector }
 import ./kitchen { Kitchen }
-import ./plan
+import ./new_bin { GamePicker }
 import ./scene { Scene }
 import ./tray { BottomTray, confirm_early }
 import ./windowsill { Progress, Windowsill }
@@ -20,22 +19,7 @@ claim before Bin.harvest(harvested) {
     or confirm_early(tray: taken) returned true
 }
 
-claim before game.start_over() { dialog.confirm returned true }
-
-fn start_over() {
-  game.pause()
-  detail = "This bin, its worms and its jars will be gone for good."
-  if await dialog.confirm(
-    "Start a new bin?",
-    detail: detail,
-    accept: "Start over",
-    is_destructive: true,
-  ) {
-    game.start_over()
-    plan.choose_recipe(0)
-    inspection.clear()
-  }
-}
+claim before game.start_over(_) { dialog.confirm returned true }
 
 view Page() {
   <div class="room light">
@@ -63,8 +47,9 @@ view Page() {
     </main>
     <footer>
       <p>"Your bin is saved in this browser, and no time passes while you're away."</p>
-      <button on.click={await start_over()}>"Start a new bin"</button>
+      <button on.click={new_bin.open()}>"Start a new bin"</button>
     </footer>
+    <GamePicker/>
     <dialog.ConfirmDialog/>
     <toasts.ToastList/>
   </div>

@@ -3,6 +3,7 @@ import ./bin { Bin, ticks_per_day }
 import ./climate { Climate, Trouble }
 import ./dinner { Dinner }
 import ./grid { Column, columns }
+import ./home { Home }
 
 // Citrus with a little eggshell is the slowest to do harm, and may take 16 days.
 const days_ahead = 24
@@ -18,6 +19,19 @@ pub fn Forecast.is_all_clear(self) -> Bool { @worst.is_safe() and @below.is_empt
 pub fn foresee(bin: Bin, dinner: Dinner, middle: Column) -> Forecast? {
   var fed = copy bin
   fed.serve(dinner, middle) catch _ { return none }
+  compare(bin, fed)
+}
+
+// The same for a house's caddy. Its handfuls are heaped dinner by dinner, so a dinner of the same
+// kinds wouldn't give quite the same bin.
+pub fn foresee_caddy(home: Home, middle: Column) -> Forecast? {
+  var fed = copy home
+  fed.serve_caddy(middle) catch _ { return none }
+  compare(home.bin, fed.bin)
+}
+
+// `fed` is the bin with one more layer.
+fn compare(bin: Bin, fed: Bin) -> Forecast {
   ahead = worst_of_each_pocket(fed)
   older = ahead[..ahead.size - columns]
   var worst = ahead[older.size]

@@ -96,3 +96,20 @@ test "a forecast is all clear just when the dinner would spoil no pocket, in any
 
   expect is_all_clear == is_harmless
 }
+
+test "a caddy of several dinners is forecast exactly, though the household goes on cooking" {
+  var kept = home.start(each(0, 5, 7)), seen = List<Climate>()
+  for _ in 0..6 * ticks_per_day { kept.tick() }
+  for kind in Kind.all.flat_map(kind => List.filled(7, kind)) { kept.pick(kind) }
+  worst = foresee_caddy(kept, 6)?.worst else panic("the caddy was refused")
+  kept.serve_caddy(6)
+  for _ in 0..24 * ticks_per_day {
+    seen.extend(kept.bin.survey().climates[6 * columns..])
+    kept.tick()
+  }
+
+  expect kept.bin.layers[6].meals.size > 1
+  expect seen.map(climate => climate.temperature).max() == worst.temperature
+  expect seen.map(climate => climate.ph).min() == worst.ph
+  expect seen.map(climate => climate.air).min() == worst.air
+}

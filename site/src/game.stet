@@ -1,19 +1,21 @@
 // The state of play, and the passing of time.
 import storage
 import widgets/toasts
-import ./bin as bins { Bin, ticks_per_day }
+import ./bin as bins { ticks_per_day }
 import ./dinner { Dinner }
 import ./grid { Column }
 import ./harvest as harvests { Harvest }
 import ./home as homes { Home }
-import ./menu
+import ./kinds { Kind }
+import ./menu { Recipe }
 
 const tick_length = 300ms
 
 // Every tab shows the one saved bin. If another tab plays on, this one stops and follows it.
 live saved = storage.slot<Home?>("worm-bin", none, on.outside_change: pause())
 
-live home = @saved.value else Home(menu.opening())
+pub live home = @saved.value else homes.start(none)
+pub live house = @home.house
 pub live bin = @home.bin
 pub live has_lost_save = @saved.is_unreadable and @saved.value is none
 pub live survey = @bin.survey()
@@ -28,18 +30,19 @@ pub fn wait_days(days: Int) { @ticks_to_wait += days * ticks_per_day }
 
 pub fn pause() { @ticks_to_wait = 0 }
 
-pub fn start_over() {
+// With no `first` dinner, the new bin is free play.
+pub fn start_over(first: Recipe?) {
   pause()
-  @saved.set(Home(menu.opening()))
+  @saved.set(homes.start(first))
 }
 
-// Saves the bin that a move has led to. A tab that was frozen may have missed another's moves, and
+// Saves the game that a move has led to. A tab that was frozen may have missed another's moves, and
 // then it catches up instead, and returns false.
-fn move_to(next: Bin) -> Bool {
+fn move_to(next: Home) -> Bool {
   known = copy @saved.value
   is_saved = @saved.change(newest => {
     if newest != known { return false }
-    newest = Home(next)
+    newest = next
     true
   })
 
@@ -51,10 +54,23 @@ fn move_to(next: Bin) -> Bool {
   is_saved
 }
 
-// Returns whether the dinner went in. A day passes after it, so that the next one can be served.
+pub fn pick(kind: Kind) {
+  var next = copy @home
+  next.pick(kind)
+  _ = move_to(next)
+}
+
+pub fn put_back(kind: Kind) {
+  var next = copy @home
+  next.put_back(kind)
+  _ = move_to(next)
+}
+
+// Serves `dinner` in free play, and otherwise the pail's caddy. Returns whether it went in. A day
+// passes after it, so that the next one can be served.
 pub fn serve(dinner: Dinner, middle: Column) -> Bool {
-  var next = copy @bin
-  next.serve(dinner, middle)
+  var next = copy @home
+  if next.house is none { next.serve(dinner, middle) } else { next.serve_caddy(middle) }
   if not move_to(next) { return false }
   @ticks_to_wait = max(@ticks_to_wait, ticks_per_day)
   true
@@ -63,14 +79,14 @@ pub fn serve(dinner: Dinner, middle: Column) -> Bool {
 // Returns the new jar's place on the shelf. `agreed` is the tray as the player saw it, and if
 // another tab has changed it since, nothing is harvested.
 pub fn harvest(agreed: Harvest) -> Size? {
-  var next = copy @bin
-  if not next.can_harvest() or next.bottom_tray() != agreed {
+  var next = copy @home
+  if not next.bin.can_harvest() or next.bin.bottom_tray() != agreed {
     toasts.show("The tray changed in another tab, so it wasn't harvested here.")
     return none
   }
 
-  _ = next.harvest()
-  if move_to(next) { next.jars.size - 1 } else { none }
+  next.harvest()
+  if move_to(next) { next.bin.jars.size - 1 } else { none }
 }
 
 task pass_time {
@@ -79,7 +95,7 @@ task pass_time {
   loop {
     await sleep(tick_length)
     was_ready = @is_tray_ready
-    var next = copy @bin
+    var next = copy @home
     next.tick()
     if not move_to(next) { return }
     @ticks_to_wait -= 1

@@ -56,3 +56,20 @@ pub fn serve_handfuls(edit home: Home, kinds: [Kind]) {
   for kind in kinds { home.pick(kind) }
   home.serve_caddy(2)
 }
+
+pub fn open_home(home: Home) -> BrowserTab {
+  tab = open_bin()
+  tab.store(:local, "worm-bin", json.encode(home))
+  tab
+}
+
+pub fn keep_house(tab: BrowserTab, first: Str) {
+  tab.click("Start a new bin")
+  tab.click(css(".first", showing: first))
+  repaint()
+  tab.click("Start over")
+}
+
+pub fn add_handfuls(tab: BrowserTab, count: Int, kind: Kind) {
+  for _ in 0..count { tab.click("More {kind.name}") }
+}

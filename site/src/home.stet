@@ -45,6 +45,9 @@ pub fn Home.tick(edit self) {
   }
 }
 
+// Free play has no pail, and never runs out.
+pub fn Home.is_pail_empty(self) -> Bool { @house is some(house) and house.pail.waiting.is_empty() }
+
 // What the next dinner would throw out, if nothing were served before it.
 pub fn Home.next_overflow(self) -> List<Handful> {
   house = @house else return []

@@ -7,6 +7,27 @@
   font-size: 13px;
 }
 
+.offer {
+  display: flex;
+  gap: 8px;
+  align-items: center;
+  padding: 6px 6px 6px 10px;
+  border-radius: 8px;
+  background: #fbe39b;
+  font-size: 12px;
+  line-height: 1.25;
+}
+
+.offer span {
+  flex: 1;
+}
+
+.offer button:enabled,
+.offer button:enabled:hover {
+  background: var(--wall);
+  color: var(--paper);
+}
+
 .naming {
   display: grid;
   grid-template-columns: 1fr 1fr;
@@ -33,7 +54,7 @@ label {
 
 .caddy li {
   display: grid;
-  grid-template-columns: 40px 1fr auto 22px auto;
+  grid-template-columns: 40px 1fr auto auto auto;
   align-items: center;
   margin: 0;
 }
@@ -59,11 +80,14 @@ label {
 }
 
 .handfuls {
+  min-width: 22px;
+  white-space: nowrap;
   text-align: center;
   font-weight: 700;
   font-variant-numeric: tabular-nums;
 }
 
+.handfuls small,
 .none .handfuls {
   font-weight: 400;
   color: var(--faded-ink);

@@ -8,6 +8,8 @@ import ./game
 import ./grid { columns }
 import ./kinds { Kind }
 import ./menu
+import ./new_bin
+import ./pail
 import ./picture/pieces { draw_piece }
 import ./picture/strata { Point }
 import ./plan
@@ -25,10 +27,11 @@ table character(kind: Kind) -> Str {
   :paper    => "lets air in, slow"
 }
 
-table explain(refusal: Refusal) -> Str {
-  :empty_caddy => "The caddy is empty. Add a handful of something."
-  :already_fed => "The worms have had today's dinner."
-  :full        => "All three trays are full. Harvest the bottom one to make room."
+table explain(refusal: Refusal, is_pail_empty: Bool) -> Str {
+  :empty_caddy | true  => "The pail is empty until the next dinner is cooked."
+  :empty_caddy | false => "The caddy is empty. Add a handful of something."
+  :already_fed | _     => "The worms have had today's dinner."
+  :full        | _     => "All three trays are full. Harvest the bottom one to make room."
 }
 
 fn listed(troubles: [Trouble]) -> Text { words.listed(troubles.map(trouble => "{trouble.name}")) }
@@ -40,30 +43,15 @@ fn submit() {
 }
 
 pub view Kitchen() {
-  <form class="panel kitchen" aria-label="Tonight's dinner" on.submit={submit()}>
-    <h2>"Tonight's dinner"</h2>
+  live title = if game.house is none { "Tonight's dinner" } else { "Keeping house" }
+  live unit = if game.house is none { "more dinner" } else { "more serving" }
+
+  <form class="panel kitchen" aria-label={@title} on.submit={submit()}>
+    <h2>{@title}</h2>
     <p class="room-left">
-      "The bin has room for " <b>{game.bin.room().with_noun("more dinner", "more dinners")}</b> "."
+      "The bin has room for " <b>{game.bin.room().with_noun(@unit, "{@unit}s")}</b> "."
     </p>
-    <div class="naming">
-      <label>
-        "From the menu"
-        <select value={plan.recipe} on.change={plan.choose_recipe(value)}>
-          for index, recipe in menu.dinners key index {
-            <option value={index}>{recipe.name}</option>
-          }
-        </select>
-      </label>
-      <label>
-        "Label it as"
-        <input
-          maxlength="40"
-          placeholder="Leftovers"
-          value={plan.draft.name}
-          on.input={plan.rename(value)}
-        />
-      </label>
-    </div>
+    if game.house is none { <FreePlay/> }
     <h3 id="handfuls">"Scraps, in handfuls of {words.grams(handful)}"</h3>
     <ul class="caddy" aria-labelledby="handfuls">
       for kind in Kind.all { <Handfuls kind={kind}/> }
@@ -80,10 +68,36 @@ pub view Kitchen() {
   </form>
 }
 
+view FreePlay() {
+  <p class="offer">
+    <span>"In free play, scraps are endless. Want more to plan?"</span>
+    <button type="button" class="small" on.click={new_bin.open()}>"Keep house"</button>
+  </p>
+  <div class="naming">
+    <label>
+      "From the menu"
+      <select value={plan.recipe} on.change={plan.choose_recipe(value)}>
+        for index, recipe in menu.dinners key index {
+          <option value={index}>{recipe.name}</option>
+        }
+      </select>
+    </label>
+    <label>
+      "Label it as"
+      <input
+        maxlength="40"
+        placeholder="Leftovers"
+        value={plan.draft.name}
+        on.input={plan.rename(value)}
+      />
+    </label>
+  </div>
+}
+
 view Outlook() {
   <div class="outlook">
     if plan.refusal is some(refusal) {
-      <p class="verdict">{explain(refusal)}</p>
+      <p class="verdict">{explain(refusal, game.home.is_pail_empty())}</p>
     } else if plan.outlook is some(ahead) {
       troubles = ahead.worst.troubles()
       is_all_clear = ahead.is_all_clear()
@@ -108,8 +122,9 @@ view Outlook() {
 
 view Handfuls(kind: Kind) {
   live count = plan.draft.handfuls(kind)
+  live in_pail = game.house.map(house => pail.of_kind(house.pail.waiting, kind))
 
-  <li class.none={@count == 0}>
+  <li class.none={(@in_pail else @count) == 0}>
     <canvas
       width="64"
       height="56"
@@ -126,12 +141,15 @@ view Handfuls(kind: Kind) {
     >
       <Icon name={icons.minus}/>
     </button>
-    <span class="handfuls">{@count}</span>
+    <span class="handfuls">
+      {@count}
+      if @in_pail is some(in_pail) { <small>" of {in_pail}"</small> }
+    </span>
     <button
       type="button"
       class="icon small ghost"
       aria-label="More {kind.name}"
-      disabled={plan.is_caddy_full}
+      disabled={not plan.can_add(kind)}
       on.click={plan.add_handful(kind)}
     >
       <Icon name={icons.plus}/>

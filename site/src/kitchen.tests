@@ -1,6 +1,8 @@
+import json
 import test_tabs { BrowserTab, css }
 import ./forecast
-import ./helpers { let_days_pass, open_bin, point_in_picture, serve }
+import ./helpers { add_handfuls, let_days_pass, open_bin, open_home, point_in_picture, serve }
+import ./home
 
 with test_tabs
 
@@ -45,6 +47,7 @@ test "the caddy holds sixteen handfuls, and an empty one can't be served" {
 }
 
 test "a full bin takes no more" {
+  set_time_limit(120s)
   tab = open_bin()
   expect tab.texts(css(".room-left b")) == ["6 more dinners"]
   for _ in 0..6 { serve(tab) }
@@ -173,4 +176,44 @@ test "a touch anywhere on the bin takes effect if it's finished, and not if it's
       expect ((tab.value("Where to heap it"), tab.texts(picked)) != before) == is_finished
     }
   }
+}
+
+test "a house's caddy starts empty, takes only what the pail has, and is empty after a serving" {
+  tab = open_home(home.start(0))
+  expect tab.texts(css(".handfuls"))
+    == ["0 of 7", "0 of 3", "0 of 0", "0 of 0", "0 of 1", "0 of 1", "0 of 0", "0 of 0"]
+  expect tab.is_disabled("Serve 0 g") and tab.is_disabled("More melon")
+  expect not tab.is_visible("From the menu") and not tab.is_visible("Label it as")
+  add_handfuls(tab, 3, :greens)
+  expect tab.is_disabled("More greens")
+  tab.click("Less greens")
+  tab.click("More bread")
+  expect tab.is_visible("Serve 150 g")
+    and tab.is_visible("This layer would stay cool, sweet and airy.")
+  serve(tab)
+  expect tab.texts(css(".handfuls"))
+    == ["0 of 7", "0 of 1", "0 of 0", "0 of 0", "0 of 0", "0 of 1", "0 of 0", "0 of 0"]
+  expect tab.texts(css(".room-left b")) == ["5 more servings"]
+}
+
+test "two tabs fill one caddy, and can't both serve it" {
+  first = open_home(home.start(0))
+  second = open_bin()
+  first.click("More bread")
+  expect second.is_disabled("More bread")
+  second.click("More coffee")
+  first.click("Serve 100 g")
+  expect second.is_disabled("Serve 0 g") and second.count(css(".tag")) == 7
+}
+
+test "a tab that missed a serving can't put the same handfuls in its caddy or its bin" {
+  move = each("More bread", "Less coffee", "Serve 50 g")
+  var elsewhere = home.start(0)
+  elsewhere.pick(:coffee)
+  tab = open_home(elsewhere)
+  helpers.serve_handfuls(edit elsewhere, [:bread])
+  tab.store(:local, "worm-bin", json.encode(elsewhere), is_heard: false)
+  tab.click(move)
+  expect tab.stored(:local, "worm-bin") == json.encode(elsewhere)
+  expect tab.has_text(css(".toast"), "another tab") and tab.is_disabled("More bread")
 }

@@ -14,8 +14,13 @@ data Plan is Json { recipe: Size, draft: Dinner, middle: Column }
 live saved = storage.slot("worm-dinner", Plan { recipe: 0, draft: menu.dinners[0], middle: 2 })
 
 pub live recipe = @saved.value.recipe
-pub live draft = @saved.value.draft
 pub live middle = @saved.value.middle
+
+// A house's caddy is saved with its pail, so that the two always agree.
+pub live draft = match game.house {
+  some(house) => Dinner { name: "", caddy: house.pail.caddy }
+  none => @saved.value.draft
+}
 
 // The picture watches these, to show a dinner falling into the bin.
 pub var servings = 0
@@ -27,9 +32,17 @@ pub live refusal = game.bin.refusal(@draft.caddy.size)
 live scraps = Dinner { name: "", caddy: @draft.caddy }
 
 // Working this out takes too long to do at every tick, so it waits until time stands still.
-pub live outlook = if game.is_waiting { none } else { forecast.foresee(game.bin, @scraps, @middle) }
+pub live outlook = if game.is_waiting {
+  none
+} else if game.house is none {
+  forecast.foresee(game.bin, @scraps, @middle)
+} else {
+  forecast.foresee_caddy(game.home, @middle)
+}
 
-pub live is_caddy_full = @draft.caddy.size >= most_handfuls
+pub fn can_add(kind: Kind) -> Bool {
+  game.house?.pail.can_pick(kind) else (@draft.caddy.size < most_handfuls)
+}
 
 pub fn choose_recipe(index: Size) {
   @saved.change(plan => {
@@ -41,10 +54,12 @@ pub fn choose_recipe(index: Size) {
 pub fn rename(name: Str) { @saved.change(plan => plan.draft.name = name) }
 
 pub fn add_handful(kind: Kind) {
+  if game.house is not none { return game.pick(kind) }
   @saved.change(plan => if plan.draft.caddy.size < most_handfuls { plan.draft.caddy.push(kind) })
 }
 
 pub fn remove_handful(kind: Kind) {
+  if game.house is not none { return game.put_back(kind) }
   @saved.change(plan => {
     if plan.draft.caddy.find(kind) is some(index) { _ = plan.draft.caddy.remove(index) }
   })
@@ -55,8 +70,9 @@ pub fn aim(column: Column) { @saved.change(plan => plan.middle = column) }
 pub fn serve() {
   if @refusal is not none { return }
   name = if @draft.name.is_blank() { "Leftovers" } else { @draft.name.trim() }
-  if not game.serve(Dinner { ..@draft, name }, @middle) { return }
-  @last_served = @draft
+  dinner = Dinner { ..@draft, name }
+  if not game.serve(dinner, @middle) { return }
+  @last_served = dinner
   @servings += 1
-  choose_recipe(@recipe + 1)
+  if game.house is none { choose_recipe(@recipe + 1) }
 }

@@ -1,5 +1,6 @@
 // How dates and weights are written.
 import time
+import ./kinds { Kind }
 import ./scrap { Mass, nearest_gram }
 
 const months = ["Jan", "Feb", "Mar", "Apr", "May", "Jun", "Jul", "Aug", "Sep", "Oct", "Nov", "Dec"]
@@ -27,6 +28,13 @@ pub fn listed(items: [Text]) -> Text {
   "{items[..items.size - 1].join(", ")} and {items[items.size - 1]}"
 }
 
+// Counts handfuls in the order of the kitchen's list, as in "1 peelings and 6 melon".
+pub fn handfuls(kinds: [Kind]) -> Text {
+  present = Kind.all.filter(kind => kinds.has(kind))
+  listed(present.map(kind => "{kinds.count(other => other == kind)} {kind.name}"))
+}
+
+expect handfuls([:melon, :peelings, :melon]) == "1 peelings and 2 melon"
 expect listed(["hot"]) == "hot" and listed(["hot", "sour", "airless"]) == "hot, sour and airless"
 expect [0, 27, 28, 334].map(day => date(day)) == ["1 Feb", "28 Feb", "1 Mar", "1 Jan"]
 expect [0, 1499, 1_249_500].map(mass => grams(mass)) == ["0 g", "1 g", "1,250 g"]
