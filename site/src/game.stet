@@ -2,12 +2,14 @@
 import storage
 import widgets/toasts
 import ./bin as bins { ticks_per_day }
-import ./dinner { Dinner }
+import ./cooking
+import ./dinner { Dinner, Handful }
 import ./grid { Column }
 import ./harvest as harvests { Harvest }
 import ./home as homes { Home }
 import ./kinds { Kind }
 import ./menu { Recipe }
+import ./words
 
 const tick_length = 300ms
 
@@ -21,6 +23,17 @@ pub live has_lost_save = @saved.is_unreadable and @saved.value is none
 pub live survey = @bin.survey()
 pub live tray = @bin.bottom_tray()
 pub live is_tray_ready = @bin.can_harvest() and @tray.stars() == 3
+
+pub live overflow_news = describe_overflow(@home.next_overflow(), cooking.next_day(@bin.day()))
+
+fn describe_overflow(lost: [Handful], day: Size) -> Text {
+  if lost.is_empty() {
+    return "The dinner of {words.date(day)} will fit, with nothing thrown out."
+  }
+
+  kinds = words.handfuls(lost.map(item => item.kind))
+  "The pail would overflow on {words.date(day)}, and {kinds} would be thrown out."
+}
 
 var ticks_to_wait = 0
 pub live is_waiting = @ticks_to_wait > 0
@@ -104,6 +117,12 @@ task pass_time {
     if @is_tray_ready and not was_ready {
       pause()
       toasts.show("The bottom tray is empty and ripe.", kind: :success)
+    }
+
+    // The next tick is a morning's, so asking for time again goes on.
+    if @home.is_last_chance() {
+      pause()
+      toasts.show("Time has stopped. {@overflow_news}", kind: :warning, duration: 10s)
     }
   }
 }

@@ -183,7 +183,7 @@ test "a bin from the first version opens with its dinners, worms, jars and half-
   expect tab.texts(css(".sticker")) == ["2 Mar 785 g ☆☆☆"]
   expect tab.texts(css(".totals"))
     == ["3,286 g served = 1,237 g food + 29 g worm + 922 g compost + 506 g gas + 592 g water"]
-  expect tab.count(css(".handfuls small")) == 0 and tab.is_visible("Keep house")
+  expect tab.count(css(".pail")) == 0 and tab.is_visible("Keep house")
   expect tab.value("Label it as") == "Half made" and tab.value("Where to heap it") == "6"
 
   tab.click("Serve 100 g")

@@ -87,6 +87,10 @@ label {
   font-variant-numeric: tabular-nums;
 }
 
+.handfuls:has(small) {
+  min-width: 56px;
+}
+
 .handfuls small,
 .none .handfuls {
   font-weight: 400;

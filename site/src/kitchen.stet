@@ -6,6 +6,7 @@ import ./climate { Trouble }
 import ./dinner { handful }
 import ./game
 import ./grid { columns }
+import ./household { Household }
 import ./kinds { Kind }
 import ./menu
 import ./new_bin
@@ -51,7 +52,7 @@ pub view Kitchen() {
     <p class="room-left">
       "The bin has room for " <b>{game.bin.room().with_noun(@unit, "{@unit}s")}</b> "."
     </p>
-    if game.house is none { <FreePlay/> }
+    if game.house is some(house) { <Household house={house}/> } else { <FreePlay/> }
     <h3 id="handfuls">"Scraps, in handfuls of {words.grams(handful)}"</h3>
     <ul class="caddy" aria-labelledby="handfuls">
       for kind in Kind.all { <Handfuls kind={kind}/> }

@@ -1,0 +1,87 @@
+import test_tabs { BrowserTab, css, role }
+import ./helpers { add_handfuls, let_days_pass, open_home, pass_ticks, repaint, serve_handfuls }
+
+with test_tabs
+
+fn in_pail(tab: BrowserTab) -> Text { tab.texts(css(".pail b")).join("") }
+
+fn today(tab: BrowserTab) -> Text { tab.texts(css(".today")).join("") }
+
+test "the kitchen shows the pail, and the next three dinners with their dates and scraps" {
+  tab = open_home(home.start(0))
+  expect in_pail(tab) == "12 of 20"
+  expect tab.is_visible(role(:img, "The pail holds 7 peelings, 3 greens, 1 bread and 1 coffee"))
+  expect tab.texts(css(".upcoming li")) == [
+    "Potato soup 5 Mar 5 peelings and 2 greens",
+    "Melon picnic 8 Mar 4 melon and 1 paper",
+    "Stir-fry 11 Mar 3 peelings, 4 greens and 1 paper",
+  ]
+  expect tab.texts(css(".overflow")) == ["The dinner of 5 Mar will fit, with nothing thrown out."]
+}
+
+test "time stops on the night before an overflow, and goes on when it's asked again" {
+  set_time_limit(120s)
+  tab = open_home(home.start(0))
+  tab.click("Wait a week")
+  let_days_pass(7)
+  news = "The pail would overflow on 8 Mar, and 4 peelings would be thrown out."
+  expect today(tab) == "7 Mar night" and in_pail(tab) == "19 of 20"
+  expect tab.is_visible("Time has stopped. {news}") and tab.texts(css(".overflow")) == [news]
+
+  add_handfuls(tab, 12, :peelings)
+  tab.click("Wait a day")
+  let_days_pass(1)
+  for _ in 0..2 {
+    expect today(tab) == "8 Mar night" and in_pail(tab) == "20 of 20"
+    expect tab.texts(css(".handfuls"))[0] == "8 of 8" and tab.is_visible("Serve 400 g")
+    tab.reload()
+  }
+}
+
+test "a pail that's filled exactly doesn't stop time, and the next stop names each kind" {
+  set_time_limit(120s)
+  tab = open_home(home.start(8))
+  tab.click("Wait a week")
+  let_days_pass(7)
+  expect today(tab) == "7 Mar night" and in_pail(tab) == "20 of 20"
+  expect tab.has_text(css(".toast"), "1 peelings and 6 melon would be thrown out")
+}
+
+test "time doesn't stop for an overflow when the bin is full" {
+  set_time_limit(120s)
+  var kept = home.start(0)
+  for _ in 0..6 {
+    serve_handfuls(edit kept, [:peelings])
+    pass_ticks(edit kept, 4)
+  }
+
+  tab = open_home(kept)
+  expect today(tab) == "8 Mar morning" and in_pail(tab) == "18 of 20"
+  tab.click("Wait a week")
+  let_days_pass(3)
+  expect today(tab) == "11 Mar morning" and tab.is_enabled("Pause")
+}
+
+// The color in the middle of a handful's place, and at its corner.
+fn colors_at(tab: BrowserTab, index: Int) -> List<(Int, Int, Int)> {
+  scale = tab.bounding_box(css(".pail canvas")).width / bucket.width
+  at = bucket.place_of(index)
+  [(0.0, 0.0), (-6.5, -6.5)].map(((right, down)) => {
+    color = tab.color_at(css(".pail canvas"), (at.x + right) * scale, (at.y + down) * scale)
+    (color.r, color.g, color.b)
+  })
+}
+
+test "the pail's picture follows its contents, and marks what would go" {
+  set_time_limit(120s)
+  bare = (0x5a, 0x3f, 0x2a)
+  marked = (0xb3, 0x26, 0x1e)
+  tab = open_home(home.start(0))
+  repaint()
+  expect colors_at(tab, 10)[0] == (0xf0, 0xd9, 0xa8) and colors_at(tab, 17)[0] == bare
+  expect colors_at(tab, 3)[1] == bare
+  for _ in 0..3 { tab.click("Wait a day") }
+  let_days_pass(3)
+  expect colors_at(tab, 17)[0] != bare and colors_at(tab, 19)[0] == bare
+  expect colors_at(tab, 3)[1] == marked and colors_at(tab, 4)[1] == bare
+}
