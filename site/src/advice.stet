@@ -1,13 +1,15 @@
 // What a seasoned keeper would say to do next.
-import ./bin { Bin, ticks_per_day }
+import ./bin as bins { Bin, ticks_per_day }
 import ./grid { layers_per_tray }
+import ./home { Home }
 import ./survey { Survey }
 import ./words
 
 // A meal's scent has mostly faded after this many days.
 const days_between_meals = 3
 
-pub fn advise(bin: Bin, survey: Survey) -> Text {
+pub fn advise(home: Home, survey: Survey) -> Text {
+  bin = home.bin
   tray = bin.bottom_tray()
   layers = bin.layers.size - bin.floor
   if bin.residents.is_empty() {
@@ -15,7 +17,12 @@ pub fn advise(bin: Bin, survey: Survey) -> Text {
   }
 
   if not bin.can_harvest() {
-    needed = (layers_per_tray + 1 - layers).with_noun("more dinner", "more dinners")
+    if home.is_pail_empty() {
+      return "Upstairs is still empty, and so is the pail. Wait for the next dinner's scraps."
+    }
+
+    unit = if home.house is none { "more dinner" } else { "more time" }
+    needed = (layers_per_tray + 1 - layers).with_noun(unit, "{unit}s")
     return "Upstairs is still empty. Serve {needed} to start filling it."
   }
 
@@ -31,8 +38,10 @@ pub fn advise(bin: Bin, survey: Survey) -> Text {
     return "There's no room for another lure. Wait for a good moment, or accept a few stowaways."
   }
 
-  if bin.room() > 0 and bin.day() - bin.last_fed() >= days_between_meals {
-    return "The scent from upstairs is fading. Serve a dinner to draw the worms up."
+  can_serve = bin.room() > 0 and not home.is_pail_empty()
+  if can_serve and bin.day() - bin.last_fed() >= days_between_meals {
+    lure = if home.house is none { "a dinner" } else { "from the pail" }
+    return "The scent from upstairs is fading. Serve {lure} to draw the worms up."
   }
 
   if last_hatching(bin) is some(day) {

@@ -1,6 +1,8 @@
+import ./helpers { pass_ticks, serve_handfuls }
+import ./home as homes
 import ./menu
 
-fn advice_for(bin: Bin) -> Text { advise(bin, bin.survey()) }
+fn advice_for(bin: Bin) -> Text { advise(Home(bin), bin.survey()) }
 
 fn pass_day(edit bin: Bin) {
   for _ in 0..ticks_per_day { bin.tick() }
@@ -63,4 +65,36 @@ test "all through a game, what the advice says about the bin is true" {
   }
 
   for start in ["Everyone", "Nobody's", "There's ", "The scen"] { expect heard.has(start) }
+}
+
+test "with a lone tray and an empty pail, the advice is to wait for the next dinner" {
+  var kept = homes.start(0)
+  kept.harvest()
+  expect advise(kept, kept.bin.survey()).contains("Serve 3 more times")
+  serve_handfuls(edit kept, menu.dinners[0].caddy)
+  pass_ticks(edit kept, ticks_per_day)
+  expect kept.is_pail_empty()
+    and advise(kept, kept.bin.survey())
+      == "Upstairs is still empty, and so is the pail. Wait for the next dinner's scraps."
+}
+
+test "however the pail is emptied, the advice never says to serve from it then" {
+  (ticks_apart, is_hasty) = (each(5, 12, 23), each(true, false))
+  var kept = homes.start(each(0, 2)), times_empty = 0
+  for tick in 0..160 {
+    waiting = kept.house?.pail.waiting.map(item => item.kind) else []
+    if waiting.is_empty() {
+      times_empty += 1
+      expect not advise(kept, kept.bin.survey()).lower_ascii().contains("serve")
+    }
+
+    if kept.bin.can_harvest() and (is_hasty or kept.bin.room() == 0) { kept.harvest() }
+    if tick % ticks_apart == 0 and kept.bin.refusal(waiting.size) is none {
+      serve_handfuls(edit kept, waiting)
+    }
+
+    kept.tick()
+  }
+
+  expect times_empty > 0
 }

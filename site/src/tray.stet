@@ -37,7 +37,7 @@ pub view BottomTray() {
       />
     </dl>
     <p class="verdict advice" class.good={game.is_tray_ready}>
-      {advice.advise(game.bin, game.survey)}
+      {advice.advise(game.home, game.survey)}
     </p>
     <button
       class.primary={game.is_tray_ready}

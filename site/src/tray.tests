@@ -1,6 +1,7 @@
 import test_tabs { BrowserTab, css }
 import ./bin { Bin }
 import ./helpers { coax_everyone_up, let_days_pass, open_bin, repaint }
+import ./home
 import ./menu
 
 with test_tabs
@@ -143,4 +144,21 @@ test "three dinners empty the tray, and its jar names the dinners that it came f
   for index, grams in [184.0, 133.0, 200.0, 273.0] {
     expect (stripes[index].height / full).is_near(grams / 1100.0, 0.01)
   }
+}
+
+test "a new house's first harvest asks the same question, and an emptied pail gets no advice to serve" {
+  set_time_limit(120s)
+  tab = helpers.open_home(home.start(0))
+  tab.click("Harvest 785 g")
+  expect tab.is_visible(
+    "18 worms and 16 cocoons would leave the bin with it, for good. The tray is only 85% compost."
+  )
+  tab.click("Harvest anyway")
+  tab.press("escape")
+  expect tab.has_text(css(".advice"), "Serve")
+  for kind in menu.dinners[0].caddy { tab.click("More {kind.name}") }
+  helpers.serve(tab)
+  expect tab.texts(css(".today")) == ["3 Mar morning"] and tab.texts(css(".pail b")) == ["0 of 20"]
+  expect not tab.has_text(css(".advice"), "Serve")
+  expect tab.is_visible("The pail is empty until the next dinner is cooked.")
 }
