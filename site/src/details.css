@@ -25,6 +25,26 @@ li {
   border-radius: 50%;
 }
 
+.meals {
+  display: grid;
+  gap: 4px;
+}
+
+.meals button {
+  justify-content: start;
+  width: 100%;
+}
+
+.meals button[aria-pressed="true"],
+.meals button[aria-pressed="true"]:enabled:hover {
+  background: var(--wall);
+  color: var(--paper);
+}
+
+.meals .swatch {
+  width: 10px;
+}
+
 .bar {
   display: flex;
   height: 12px;

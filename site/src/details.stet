@@ -1,7 +1,9 @@
 // What the inspector says about one pocket, or one dinner.
 import ./account { Account, Form }
+import ./dinner { mass_from }
 import ./game
 import ./grid { Spot, columns }
+import ./inspection
 import ./picture/colors { meal_hue }
 import ./readings { Hazards, Reading }
 import ./scrap { gram }
@@ -41,6 +43,28 @@ pub view PocketDetails(spot: Spot) {
   </ul>
 }
 
+// The dinners of a layer that mixes several, any of which can be followed.
+pub view LayerMeals(layer: Size, chosen: Size) {
+  serving = game.bin.layers.get(layer) else return
+
+  if serving.meals.size == 1 { return }
+
+  <h3>"The layer of {words.date(serving.day)} has scraps from"</h3>
+  <div class="meals" role="group" aria-label="The layer's dinners">
+    for number in serving.meals {
+      meal = game.bin.meals[number]
+      <button
+        class="small"
+        aria-pressed={number == chosen}
+        on.click={inspection.follow(number, layer)}
+      >
+        <span class="swatch" style.background-color="hsl({meal_hue(number)} 55% 58%)"></span>
+        "{meal.name}, {words.date(meal.day)}"
+      </button>
+    }
+  </div>
+}
+
 pub view MealDetails(number: Size) {
   meal = game.bin.meals.get(number) else return
   account = Account(game.bin.fate_of(number))
@@ -49,7 +73,11 @@ pub view MealDetails(number: Size) {
   <p>
     "Sparks show where it has got to. Its "
     <b>"{account.total()} g"</b>
-    ", with the bedding, is now:"
+    if game.house is none {
+      ", with the bedding, is now:"
+    } else {
+      " served, with any bedding, is now:"
+    }
   </p>
   <AccountBar account={account}/>
   <ul class="contents" aria-label="What it has become">
@@ -61,6 +89,15 @@ pub view MealDetails(number: Size) {
       </li>
     }
   </ul>
+  if game.house is some(house) {
+    (waiting, lost) =
+      (mass_from(number, house.pail.waiting), mass_from(number, house.pail.thrown_out))
+    if waiting + lost > 0 {
+      <p class="unserved">
+        "Of the rest, {words.grams(waiting)} is in the pail, and {words.grams(lost)} was thrown out."
+      </p>
+    }
+  }
 }
 
 pub view AccountBar(account: Account) {

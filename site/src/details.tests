@@ -1,6 +1,9 @@
 import test_tabs { BrowserTab, css }
 import ./helpers { color_in_picture, open_bin, point_in_picture, repaint }
+import ./home
+import ./kinds { Kind }
 import ./menu
+import ./picture/soil
 import ./picture/strata { Strata }
 
 with test_tabs
@@ -84,4 +87,54 @@ fn sparks_seen(tab: BrowserTab, spot: Spot) -> Int {
   shown = Strata(menu.opening().survey())
   points = List.filled_by(10, step => shown.point(spot, across: 0.05 + 0.1 * F64(step)))
   points.count(at => color_in_picture(tab, "#soil", at).g > 150)
+}
+
+test "a mixed layer's tag has the day it was served, and names its dinners, each of which can be followed" {
+  set_time_limit(120s)
+  var kept = home.start(0)
+  helpers.pass_ticks(edit kept, 23)
+  helpers.serve_handfuls(edit kept, List.filled(9, Kind.peelings))
+  tab = helpers.open_home(kept)
+  expect tab.texts(css(".tag"))[..2] == ["7 Mar 2 dinners", "27 Feb Potato soup"]
+  tab.click("7 Mar 2 dinners")
+  expect tab.texts(css(".meals button")) == ["Sunday roast, 2 Mar", "Potato soup, 5 Mar"]
+  expect tab.texts(css(".inspector p b")) == ["398 g"]
+  repaint()
+  (bedding_only, shown) = (Spot { layer: 6, column: 7 }, Strata(kept.bin.survey()))
+  expect bright_points(tab, shown, bedding_only) > 0
+
+  tab.click(css(".meals button", showing: "soup"))
+  expect tab.texts(css(".inspector p b")) == ["100 g"]
+  expect tab.is_visible("Of the rest, 250 g is in the pail, and 0 g was thrown out.")
+  repaint()
+  expect bright_points(tab, shown, bedding_only) == 0
+  expect bright_points(tab, shown, Spot { layer: 6, column: 2 }) > 0
+  tab.click("7 Mar 2 dinners")
+  expect tab.count(css(".key")) == 1
+}
+
+// Looks where a pocket's first sparks would be.
+fn bright_points(tab: BrowserTab, shown: Strata, spot: Spot) -> Int {
+  points =
+    List.filled_by(4, index => soil.scatter(shown, spot, spot.layer * columns + spot.column, index))
+  points.count(at => {
+    color = color_in_picture(tab, "#soil", at)
+    max(color.r, max(color.g, color.b)) > 180
+  })
+}
+
+test "a dinner that's served in two goes has two tags, and only the one that's picked is pressed" {
+  var kept = home.start(0)
+  for kind in [Kind.peelings, :greens] {
+    helpers.serve_handfuls(edit kept, [kind])
+    helpers.pass_ticks(edit kept, 4)
+  }
+
+  tab = helpers.open_home(kept)
+  tab.click("3 Mar Sunday roast")
+  expect tab.texts(css(".tag[aria-pressed=true]")) == ["3 Mar Sunday roast"]
+  expect tab.texts(css(".inspector h3")) == ["Sunday roast, 2 Mar"]
+  expect tab.texts(css(".inspector p b")) == ["196 g"]
+  tab.press_in(css("#life"), "up")
+  expect tab.is_visible("Layer of 3 Mar, pocket 1 of 8")
 }

@@ -27,6 +27,10 @@ pub fn Dinner.handfuls_as(self, meal: Size) -> List<Handful> {
   @caddy.map(kind => Handful { meal, kind }).sorted_by(item => Int(item.kind))
 }
 
+pub fn mass_from(meal: Size, handfuls: [Handful]) -> Mass {
+  handfuls.count(item => item.meal == meal) * handful
+}
+
 // The meals that some handfuls came from, oldest first.
 pub fn meals_in(handfuls: [Handful]) -> List<Size> {
   var meals = List<Size>()

@@ -3,7 +3,8 @@ import ./game
 import ./grid { Spot, columns }
 import ./picture/lens as lenses { Lens }
 
-pub type Subject = pocket(Spot) | meal(Size)
+// A meal is picked through the tag of a layer that it went into.
+pub type Subject = pocket(Spot) | meal(meal: Size, layer: Size)
 
 // With none, the bin is seen through plain glass.
 pub var lens: Lens? = none
@@ -13,7 +14,7 @@ var chosen: Subject? = none
 // A harvest or a new bin can take away what was chosen.
 pub live subject = match @chosen {
   some(:pocket(spot)) if not game.bin.span().has(spot) => none
-  some(:meal(meal)) if meal >= game.bin.meals.size => none
+  some(:meal(meal, layer)) if not (game.bin.layers.get(layer)?.meals.has(meal) else false) => none
   else => @chosen
 }
 
@@ -32,6 +33,15 @@ pub fn toggle_lens(picked: Lens) {
 pub fn toggle(picked: Subject) {
   @chosen = if @subject == picked { none } else { picked }
 }
+
+pub fn is_tag_picked(layer: Size) -> Bool { @subject is some(:meal(_, picked)) and picked == layer }
+
+// A tag starts with the oldest of its layer's meals.
+pub fn toggle_tag(layer: Size) {
+  if is_tag_picked(layer) { clear() } else { follow(game.bin.layers[layer].meals[0], layer) }
+}
+
+pub fn follow(meal: Size, layer: Size) { @chosen = :meal(meal, layer) }
 
 pub fn clear() { @chosen = none }
 

@@ -1,6 +1,6 @@
 // The panel for looking closer.
 import ./bin { days_to_hatch }
-import ./details { MealDetails, PocketDetails }
+import ./details { LayerMeals, MealDetails, PocketDetails }
 import ./inspection
 import ./picture/colors { hex }
 import ./picture/lens { Lens }
@@ -22,7 +22,10 @@ pub view Inspector() {
     if inspection.lens is some(chosen) { <Scale chosen={chosen}/> }
     match inspection.subject {
       some(:pocket(spot)) => <PocketDetails spot={spot}/>
-      some(:meal(meal)) => <MealDetails number={meal}/>
+      some(:meal(meal, layer)) => {
+        <LayerMeals layer={layer} chosen={meal}/>
+        <MealDetails number={meal}/>
+      }
       none => <Key/>
     }
   </section>

@@ -118,23 +118,25 @@ fn paint_back(pen: Pen, backdrop: Backdrop) {
   wipe(pen, backdrop.pixels)
   cabinet.draw_back(pen, shown)
   behind_glass(pen, shown, () => {
-    soil.draw_soil(pen, shown, game.survey)
+    soil.draw_soil(pen, shown, game.survey, game.bin.layers)
     match backdrop.lens {
       some(chosen) => lens.draw_lens(pen, shown, game.survey, chosen)
       none => trouble.draw_glow(pen, shown, game.survey)
     }
 
-    if backdrop.subject is some(:meal(meal)) { highlight.draw_trace(pen, shown, game.survey, meal) }
+    if backdrop.subject is some(:meal(meal, _)) {
+      highlight.draw_trace(pen, shown, game.survey, meal)
+    }
   })
 
-  cabinet.draw_front(pen, shown)
+  cabinet.draw_front(pen, shown, game.bin.layers)
 }
 
 fn paint_front(pen: Pen, frame: Frame, pixels: Int) {
   wipe(pen, pixels)
   behind_glass(pen, frame.strata, () => {
     // Worms fade while a dinner is traced, so that they don't hide it.
-    if inspection.subject is some(:meal(_)) { pen.global_alpha = 0.25 }
+    if inspection.subject is some(:meal(_, _)) { pen.global_alpha = 0.25 }
     life.draw_residents(pen, frame.strata, game.bin.residents, frame.crawlers)
     trouble.draw_warnings(pen, frame.strata, game.survey, frame.clock)
   })

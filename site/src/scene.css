@@ -19,9 +19,9 @@ canvas {
   display: block;
   width: 18%;
   min-height: 0;
-  padding: 0.4cqw 0.6cqw 0.5cqw 1.2cqw;
+  padding: 0.4cqw 0.6cqw 0.5cqw 2cqw;
   translate: 0 -50%;
-  border-left: 0.8cqw solid hsl(var(--hue) 55% 62%);
+  overflow: hidden;
   border-radius: 0.3cqw 1cqw 1cqw 0.3cqw;
   background: var(--paper);
   color: var(--ink);
@@ -38,7 +38,18 @@ canvas {
   background: hsl(var(--hue) 70% 86%);
 }
 
-.tag span {
+.edge {
+  position: absolute;
+  inset: 0 auto 0 0;
+  display: grid;
+  width: 0.8cqw;
+}
+
+.edge span {
+  background: hsl(var(--hue) 55% 62%);
+}
+
+.name {
   display: block;
   overflow: hidden;
   text-overflow: ellipsis;
@@ -52,7 +63,7 @@ canvas {
     font-size: 11px;
   }
 
-  .tag span {
+  .name {
     height: 0;
   }
 }

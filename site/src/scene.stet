@@ -2,9 +2,9 @@
 import browser
 import ./game
 import ./grid { Column }
-import ./inspection { Subject }
+import ./inspection
 import ./painter
-import ./picture/colors { meal_hue }
+import ./picture/colors { layer_hue, meal_hue }
 import ./picture/strata { Point }
 import ./plan
 import ./words
@@ -76,18 +76,28 @@ pub view Scene() {
   </div>
 }
 
+// A tag's edge has a stripe for each of its layer's dinners.
 view Tag(layer: Size) {
-  meal = game.bin.meals.get(layer) else return
+  serving = game.bin.layers.get(layer) else return
 
   <button
     class="tag plain"
-    aria-pressed={inspection.subject == Subject.meal(layer)}
-    on.click={inspection.toggle(:meal(layer))}
+    aria-pressed={inspection.is_tag_picked(layer)}
+    on.click={inspection.toggle_tag(layer)}
     style.top="{100.0 * painter.layout.tag_y(layer) / strata.height}%"
-    style.--hue={meal_hue(layer)}
+    style.--hue={layer_hue(serving)}
   >
-    <b>{words.date(meal.day)}</b>
+    <span class="edge">
+      for meal in serving.meals { <span style.--hue={meal_hue(meal)}></span> }
+    </span>
+    <b>{words.date(serving.day)}</b>
     " "
-    <span>{meal.name}</span>
+    <span class="name">
+      if serving.meals is [only] {
+        {game.bin.meals[only].name}
+      } else {
+        "{serving.meals.size} dinners"
+      }
+    </span>
   </button>
 }

@@ -1,6 +1,7 @@
 // Draws the bin itself: its wooden trays, its glass and the sump that it stands on.
 import browser
-import ./colors { meal_hue }
+import ../bin { Layer }
+import ./colors { layer_hue }
 import ./pen { Pen, dot, fill_box, stroke }
 import ./strata { Strata, Tray, glass_left, glass_right, glass_width, ground, rail, width }
 
@@ -19,7 +20,7 @@ pub fn draw_back(pen: Pen, strata: Strata) {
   }
 }
 
-pub fn draw_front(pen: Pen, strata: Strata) {
+pub fn draw_front(pen: Pen, strata: Strata, layers: [Layer]) {
   draw_stand(pen)
   for tray in strata.trays {
     draw_glass(pen, tray)
@@ -28,7 +29,7 @@ pub fn draw_front(pen: Pen, strata: Strata) {
 
   for band in strata.bands {
     from = (band.top.y_at(glass_right) + band.bottom.y_at(glass_right)) / 2.0
-    draw_string(pen, from, strata.tag_y(band.layer), "hsl({meal_hue(band.layer)} 55% 68%)")
+    draw_string(pen, from, strata.tag_y(band.layer), "hsl({layer_hue(layers[band.layer])} 55% 68%)")
   }
 }
 

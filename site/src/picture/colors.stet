@@ -1,4 +1,5 @@
 // The colors of scraps, soil and dinners.
+import ../bin { Layer }
 import ../kinds { Kind }
 import ../survey { Pocket }
 
@@ -50,5 +51,8 @@ pub fn soil_color(pocket: Pocket) -> Color {
 // Each dinner has a hue, which marks its tag, its crumbs in other layers and its stripe in a jar.
 // Stepping by the golden angle keeps dinners that are close in time far apart in color.
 pub fn meal_hue(meal: Int) -> Int { (35 + meal * 137) % 360 }
+
+// A layer goes by its oldest dinner.
+pub fn layer_hue(layer: Layer) -> Int { meal_hue(layer.meals[0]) }
 
 expect hex(0x102030).mix(hex(0x304050), 0.5) == hex(0x203040)

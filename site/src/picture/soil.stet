@@ -1,26 +1,30 @@
 // Draws what's behind the glass: the layers, their scraps and their crumbs.
 import browser
 import math { tau }
+import ../bin { Layer }
 import ../grid { Spot, columns }
 import ../kinds { Kind }
 import ../noise { fraction }
 import ../scrap { gram }
 import ../survey { Morsel, Pocket, Survey }
-import ./colors { hex, meal_hue, soil_color }
+import ./colors { hex, layer_hue, meal_hue, soil_color }
 import ./pen { Pen, dot, fill_band, follow_edge, stroke }
 import ./pieces { draw_piece }
 import ./strata { Band, Point, Strata, glass_left, glass_right }
 
-pub fn draw_soil(pen: Pen, strata: Strata, survey: Survey) {
-  for band in strata.bands { draw_ground(pen, band, survey) }
-  for spot in survey.span.spots() { draw_crumbs(pen, strata, spot, survey.pocket(spot)) }
+pub fn draw_soil(pen: Pen, strata: Strata, survey: Survey, layers: [Layer]) {
+  for band in strata.bands { draw_ground(pen, band, survey, layers[band.layer]) }
+  for spot in survey.span.spots() {
+    draw_crumbs(pen, strata, spot, survey.pocket(spot), layers[spot.layer])
+  }
+
   for spot in survey.span.spots() {
     for morsel in survey.pocket(spot).morsels { draw_food(pen, strata, spot, morsel) }
   }
 }
 
 // Every other layer is a shade lighter, so that they can be told apart once all are compost.
-fn draw_ground(pen: Pen, band: Band, survey: Survey) {
+fn draw_ground(pen: Pen, band: Band, survey: Survey, layer: Layer) {
   shade = if band.layer % 2 == 0 { 0.0 } else { 0.13 }
   fill_band(pen, band, List.filled_by(columns, column => {
     soil_color(survey.pocket(Spot { layer: band.layer, column })).mix(hex(0x9a7048), shade).css()
@@ -28,7 +32,7 @@ fn draw_ground(pen: Pen, band: Band, survey: Survey) {
 
   pen.begin_path()
   follow_edge(pen, band.top, glass_left, glass_right)
-  stroke(pen, "hsl({meal_hue(band.layer)} 30% 55% / 0.5)", 1.5)
+  stroke(pen, "hsl({layer_hue(layer)} 30% 55% / 0.5)", 1.5)
 }
 
 // Seeds depend only on what a thing is and where, so it stays put from one drawing to the next.
@@ -42,7 +46,7 @@ pub fn scatter(strata: Strata, spot: Spot, seed: Int, index: Int) -> Point {
   )
 }
 
-fn draw_crumbs(pen: Pen, strata: Strata, spot: Spot, pocket: Pocket) {
+fn draw_crumbs(pen: Pen, strata: Strata, spot: Spot, pocket: Pocket, layer: Layer) {
   count = 8 + min(34, pocket.compost() / gram)
   sprinkle(pen, strata, spot, seed_of(spot, -1), count, "rgb(12 6 3 / 0.42)", 2.6)
   sprinkle(pen, strata, spot, seed_of(spot, -2), count, "rgb(176 130 88 / 0.24)", 1.5)
@@ -50,7 +54,7 @@ fn draw_crumbs(pen: Pen, strata: Strata, spot: Spot, pocket: Pocket) {
   // Compost that worms have brought from another layer keeps the color of its dinner.
   for morsel in pocket.morsels {
     flecks = min(5, morsel.portion.compost / 450)
-    if morsel.meal == spot.layer or flecks == 0 { continue }
+    if layer.meals.has(morsel.meal) or flecks == 0 { continue }
     sprinkle(
       pen,
       strata,
