@@ -38,3 +38,85 @@
   max-width: none;
   font-size: 13px;
 }
+
+/* On a phone a dinner takes three lines: its name, where its scraps are, and what they've become.
+   This is the width at which the table's rows turn into cards. */
+@media (width <= 48rem) {
+  .books {
+    padding-inline: 12px;
+  }
+
+  .books :global(tbody tr:has(.name)) {
+    display: grid;
+    grid-template:
+      "name name name name date"
+      "served served bar bar bar"
+      ". . . . ." / 1.05fr 0.95fr 1.4fr 0.95fr 1.1fr;
+    gap: 2px 4px;
+    padding: 8px 0;
+    font-size: clamp(10px, 3.1vw, 13px);
+  }
+
+  .has-pail :global(tbody tr:has(.name)) {
+    grid-template-areas:
+      "name name name bar date"
+      "served served pail thrown thrown"
+      ". . . . .";
+  }
+
+  .books :global(tr:has(.name) > td) {
+    display: block;
+    align-self: center;
+    width: auto;
+    min-width: 0;
+    min-height: 0;
+    margin: 0;
+    line-height: 1.35;
+    padding: 0;
+    font-size: inherit;
+    text-align: start;
+    white-space: nowrap;
+  }
+
+  .books :global(:is(tr, td)::before),
+  .books :global(tr::after) {
+    content: none;
+  }
+
+  .books :global(td:nth-child(1)) {
+    grid-area: name;
+  }
+
+  .books :global(tr:has(.name) > td:nth-child(2)) {
+    grid-area: date;
+    text-align: end;
+  }
+
+  .books :global(td:has(.bar)) {
+    grid-area: bar;
+  }
+
+  .books :global(td:has([data-of="served"])) {
+    grid-area: served;
+  }
+
+  .books :global(td:has([data-of="in pail"])) {
+    grid-area: pail;
+  }
+
+  .books :global(td:has([data-of="thrown out"])) {
+    grid-area: thrown;
+  }
+
+  .name {
+    display: block;
+    overflow: hidden;
+    font-size: 14px;
+    text-overflow: ellipsis;
+  }
+
+  .grams::after {
+    content: " " attr(data-of);
+    color: var(--faded-ink);
+  }
+}

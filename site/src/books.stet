@@ -2,10 +2,11 @@
 import fields
 import extra/data_table
 import ./account { Account, Form }
-import ./bin { Bin }
 import ./details { AccountBar }
-import ./dinner { bedding }
+import ./dinner { bedding, mass_from }
 import ./game
+import ./home { Home }
+import ./pail { Pail }
 import ./scrap { gram }
 import ./words
 
@@ -18,6 +19,8 @@ pub data Entry {
   compost: Int,
   gas: Int,
   water: Int,
+  in_pail: Int,
+  thrown_out: Int,
 }
 
 pub Entry is fields.Fields
@@ -28,22 +31,62 @@ fn Entry.account(self) -> Account {
 
 // `served` comes from what went in, and the rest from where it is now, so a reader can check the
 // sum.
-fn entries_of(kept: Bin) -> List<Entry> {
+fn entries_of(home: Home) -> List<Entry> {
+  kept = home.bin
+  unserved = home.house?.pail else Pail()
   List.filled_by(kept.meals.size, number => {
     Account { food, worm, compost, gas, water } = Account(kept.fate_of(number))
     served = kept.scraps.filter(scrap => scrap.meal == number).sum(scrap => scrap.served) / gram
-    Entry { number, dinner: kept.meals[number].name, served, food, worm, compost, gas, water }
+    in_pail = mass_from(number, unserved.waiting) / gram
+    thrown_out = mass_from(number, unserved.thrown_out) / gram
+    dinner = kept.meals[number].name
+    Entry { number, dinner, served, food, worm, compost, gas, water, in_pail, thrown_out }
   })
 }
 
-pub view Books() {
-  live entries = entries_of(game.bin)
-  live columns = [
+// On a phone there are no headings, so each figure is followed by one of these.
+table caption(field: Str) -> Literal {
+  "served"  => "served"
+  "food"    => "food"
+  "worm"    => "worm"
+  "compost" => "compost"
+  "gas"     => "gas"
+  "water"   => "water"
+  "in_pail" => "in pail"
+  else      => "thrown out"
+}
+
+fn columns_of(has_pail: Bool) -> List<data_table.Column> {
+  // The pail's two columns only fit if the others are narrower than usual.
+  width: data_table.Width? = if has_pail { 108 } else { none }
+  var columns: List<data_table.Column> = [
     data_table.column("dinner", "Dinner"),
-    data_table.column("number", "Date"),
-    data_table.column("served", "Served", numeric: true),
-    data_table.column("shares", "Now", sortable: false, width: 220, has_data: false),
-  ] + Form.all.map(form => data_table.column(form.name, form.label, numeric: true))
+    data_table.column("number", "Date", width: width),
+  ]
+
+  if has_pail {
+    columns.push(data_table.column("in_pail", "In the pail", width: 116, numeric: true))
+    columns.push(data_table.column("thrown_out", "Thrown out", width: 120, numeric: true))
+  }
+
+  columns.push(data_table.column("served", "Served", width: width, numeric: true))
+  columns.push(
+    data_table.column(
+      "shares",
+      "Now",
+      sortable: false,
+      width: if has_pail { 170 } else { 220 },
+      has_data: false,
+    )
+  )
+  columns
+    + Form.all.map(form => data_table.column(form.name, form.label, width: width, numeric: true))
+}
+
+pub view Books() {
+  live entries = entries_of(game.home)
+  live has_pail = game.house is not none
+  live columns = columns_of(@has_pail)
   live table = data_table.table(
     @entries,
     entry => "{entry.number}",
@@ -52,23 +95,25 @@ pub view Books() {
     is_paged: false,
   )
 
-  <section class="panel books" aria-label="The books">
+  <section class="panel books" class.has-pail={@has_pail} aria-label="The books">
     <h2>"Where every gram went"</h2>
-    <Totals entries={@entries}/>
+    <Totals entries={@entries} has_pail={@has_pail}/>
     <data_table.Table table={@table} label="Dinners" style.max-height="480px">
       view cell(entry, field) {
         match field {
-          "dinner" => "{entry.dinner}"
+          "dinner" => <span class="name">{entry.dinner}</span>
           "number" => "{words.date(game.bin.meals.get(entry.number)?.day else 0)}"
           "shares" => <AccountBar account={entry.account()}/>
-          else => "{@table.cell_text(entry, field)} g"
+          else => <span class="grams" data-of={caption(field)}>
+            "{@table.cell_text(entry, field)} g"
+          </span>
         }
       }
     </data_table.Table>
   </section>
 }
 
-view Totals(entries: List<Entry>) {
+view Totals(entries: List<Entry>, has_pail: Bool) {
   <p class="totals">
     <span><b>"{entries.sum(entry => entry.served).with_commas()} g"</b> " served"</span>
     for index, form in Form.all key index {
@@ -81,7 +126,19 @@ view Totals(entries: List<Entry>) {
       </span>
     }
   </p>
+  if has_pail {
+    <p class="totals unserved">
+      <span><b>"{entries.sum(entry => entry.in_pail).with_commas()} g"</b> " in the pail"</span>
+      <span class="sign">" and "</span>
+      <span><b>"{entries.sum(entry => entry.thrown_out).with_commas()} g"</b> " thrown out"</span>
+    </p>
+  }
   <p class="note">
-    "Each dinner goes in with {words.grams(bedding)} of paper bedding. What has left in jars is counted too."
+    if has_pail {
+      "Each serving goes in with {words.grams(bedding)} of paper bedding, which counts with its oldest dinner."
+    } else {
+      "Each dinner goes in with {words.grams(bedding)} of paper bedding."
+    }
+    " What has left in jars is counted too."
   </p>
 }

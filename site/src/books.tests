@@ -1,5 +1,8 @@
+import json
 import test_tabs { BrowserTab, css }
-import ./helpers { open_bin, serve }
+import ./helpers { open_bin, open_home, pass_ticks, serve, serve_handfuls }
+import ./home as homes
+import ./kinds { Kind }
 import ./menu
 
 with test_tabs
@@ -45,4 +48,91 @@ test "each row is headed by its own dinner and date" {
     "Green omelette 7 Feb 348",
     "Potato soup 1 Feb 398",
   ]
+}
+
+// The newest dinners' names and dates, and their grams in the pail, thrown out and served.
+fn newest(tab: BrowserTab, count: Size) -> List<Text> {
+  tab.texts(css(".books tbody tr"))[..count]
+    .map(row => row.split_text(" g ").list()[..3].join(", "))
+}
+
+test "a dinner is listed as soon as it's cooked, and free play has no pail" {
+  expect not open_bin().has_text(css(".books"), "pail")
+  tab = open_home(homes.start(0))
+  expect tab.texts(css(".books th"))[..5]
+    == ["Dinner", "Date", "In the pail", "Thrown out", "Served"]
+  expect newest(tab, 2) == ["Sunday roast 2 Mar 600, 0, 0", "Potato soup 27 Feb 0, 0, 398"]
+  expect tab.texts(css(".unserved")) == ["600 g in the pail and 0 g thrown out"]
+}
+
+test "each dinner has its own grams in the pail, thrown out and served, and the totals add them up" {
+  var kept = homes.start(0)
+  pass_ticks(edit kept, 23)
+  serve_handfuls(edit kept, List.filled(9, Kind.peelings))
+  tab = open_home(kept)
+  expect newest(tab, 2) == ["Potato soup 5 Mar 250, 0, 100", "Sunday roast 2 Mar 250, 0, 398"]
+
+  // The picnic and the stir-fry make 23 handfuls, so the roast's three greens go.
+  pass_ticks(edit kept, 13)
+  tab.store(:local, "worm-bin", json.encode(kept))
+  expect newest(tab, 4) == [
+    "Stir-fry 11 Mar 400, 0, 0",
+    "Melon picnic 8 Mar 250, 0, 0",
+    "Potato soup 5 Mar 250, 0, 100",
+    "Sunday roast 2 Mar 100, 150, 398",
+  ]
+
+  totals = figures(tab, ".totals b")
+  expect totals[0] == 2638 + 498 and totals[1..6].sum() == totals[0] and totals[6..] == [1000, 150]
+}
+
+test "a dinner that took two servings has one line in the table, and one on a label" {
+  set_time_limit(120s)
+  var kept = homes.start(0)
+  serve_handfuls(edit kept, List.filled(7, Kind.peelings))
+  pass_ticks(edit kept, 4)
+  serve_handfuls(edit kept, [:greens, :greens, :greens, :bread, :coffee])
+  tab = open_home(kept)
+  expect tab.count(css(".tag")) == 8
+  expect newest(tab, 2) == ["Sunday roast 2 Mar 0, 0, 696", "Potato soup 27 Feb 0, 0, 398"]
+
+  pass_ticks(edit kept, 8)
+  serve_handfuls(edit kept, menu.dinners[1].caddy)
+  pass_ticks(edit kept, 32)
+  tab.store(:local, "worm-bin", json.encode(kept))
+  expect tab.texts(css(".today")) == ["13 Mar morning"]
+  kept.harvest()
+  tab.store(:local, "worm-bin", json.encode(kept))
+  tab.click(css(".tray button"))
+  tab.click("Harvest anyway")
+  names = tab.texts(css("dialog li .name"))
+  expect tab.has_text(css("dialog h2"), "Jar 2")
+    and names.count(name => name == "Sunday roast 2 Mar") == 1
+
+  // These two are still in the pail.
+  expect not names.has("Melon picnic 8 Mar") and not names.has("Stir-fry 11 Mar")
+}
+
+test "on a phone a dinner takes three lines, and no figure runs into the next" {
+  set_time_limit(120s)
+  var kept = homes.start(each(some(0), none))
+  if kept.house is none {
+    kept.serve(dinner.Dinner { name: "W".repeat(40), caddy: List.filled(16, Kind.peelings) }, 2)
+  } else {
+    serve_handfuls(edit kept, List.filled(7, Kind.peelings))
+  }
+
+  pass_ticks(edit kept, 36)
+  tab = open_home(kept)
+  for width in [320, 390, 768] {
+    tab.resize(width, 800)
+    expect not tab.overflows_horizontally(css("html"))
+    rows = tab.bounding_boxes(css(".books tr:has(.name)"))
+    boxes = tab.bounding_boxes(css(".books td :is(.name, .grams, .bar)"))
+    expect rows.size >= 6 and rows.all(row => row.height < 76.0)
+    for index, box in boxes {
+      expect box.x + box.width <= rows[0].x + rows[0].width + 0.5
+      expect not boxes[..index].any(other => other.overlaps(box))
+    }
+  }
 }
