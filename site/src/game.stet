@@ -2,8 +2,7 @@
 import storage
 import widgets/toasts
 import ./bin as bins { ticks_per_day }
-import ./cooking
-import ./dinner { Dinner, Handful }
+import ./dinner { Dinner }
 import ./grid { Column }
 import ./harvest as harvests { Harvest }
 import ./home as homes { Home }
@@ -24,15 +23,9 @@ pub live survey = @bin.survey()
 pub live tray = @bin.bottom_tray()
 pub live is_tray_ready = @bin.can_harvest() and @tray.stars() == 3
 
-pub live overflow_news = describe_overflow(@home.next_overflow(), cooking.next_day(@bin.day()))
-
-fn describe_overflow(lost: [Handful], day: Size) -> Text {
-  if lost.is_empty() {
-    return "The dinner of {words.date(day)} will fit, with nothing thrown out."
-  }
-
-  kinds = words.handfuls(lost.map(item => item.kind))
-  "The pail would overflow on {words.date(day)}, and {kinds} would be thrown out."
+pub live overflow_news = match @home.next_overflow() {
+  [] => "The next dinner would fit, with nothing thrown out."
+  lost => "The next dinner would throw out {words.handfuls(lost.map(item => item.kind))}."
 }
 
 var ticks_to_wait = 0
@@ -122,7 +115,7 @@ task pass_time {
     // The next tick is a morning's, so asking for time again goes on.
     if @home.is_last_chance() {
       pause()
-      toasts.show("Time has stopped. {@overflow_news}", kind: :warning, duration: 10s)
+      toasts.show("The pail is about to overflow. {@overflow_news}", kind: :warning, duration: 10s)
     }
   }
 }

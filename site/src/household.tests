@@ -16,7 +16,7 @@ test "the kitchen shows the pail, and the next three dinners with their dates an
     "Melon picnic 8 Mar 4 melon and 1 paper",
     "Stir-fry 11 Mar 3 peelings, 4 greens and 1 paper",
   ]
-  expect tab.texts(css(".overflow")) == ["The dinner of 5 Mar will fit, with nothing thrown out."]
+  expect tab.texts(css(".overflow")) == ["The next dinner would fit, with nothing thrown out."]
 }
 
 test "time stops on the night before an overflow, and goes on when it's asked again" {
@@ -24,9 +24,10 @@ test "time stops on the night before an overflow, and goes on when it's asked ag
   tab = open_home(home.start(0))
   tab.click("Wait a week")
   let_days_pass(7)
-  news = "The pail would overflow on 8 Mar, and 4 peelings would be thrown out."
+  news = "The next dinner would throw out 4 peelings."
   expect today(tab) == "7 Mar night" and in_pail(tab) == "19 of 20"
-  expect tab.is_visible("Time has stopped. {news}") and tab.texts(css(".overflow")) == [news]
+  expect tab.is_visible("The pail is about to overflow. {news}")
+    and tab.texts(css(".overflow")) == [news]
 
   add_handfuls(tab, 12, :peelings)
   tab.click("Wait a day")
@@ -44,7 +45,7 @@ test "a pail that's filled exactly doesn't stop time, and the next stop names ea
   tab.click("Wait a week")
   let_days_pass(7)
   expect today(tab) == "7 Mar night" and in_pail(tab) == "20 of 20"
-  expect tab.has_text(css(".toast"), "1 peelings and 6 melon would be thrown out")
+  expect tab.has_text(css(".toast"), "throw out 1 peelings and 6 melon.")
 }
 
 test "time doesn't stop for an overflow when the bin is full" {
