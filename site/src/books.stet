@@ -58,15 +58,15 @@ table caption(field: Str) -> Literal {
 
 fn columns_of(has_pail: Bool) -> List<data_table.Column> {
   // The pail's two columns only fit if the others are narrower than usual.
-  width: data_table.Width? = if has_pail { 108 } else { none }
+  width: data_table.Width? = if has_pail { 92 } else { none }
   var columns: List<data_table.Column> = [
     data_table.column("dinner", "Dinner"),
     data_table.column("number", "Date", width: width),
   ]
 
   if has_pail {
-    columns.push(data_table.column("in_pail", "In the pail", width: 116, numeric: true))
-    columns.push(data_table.column("thrown_out", "Thrown out", width: 120, numeric: true))
+    columns.push(data_table.column("in_pail", "In the pail", width: 108, numeric: true))
+    columns.push(data_table.column("thrown_out", "Thrown out", width: 116, numeric: true))
   }
 
   columns.push(data_table.column("served", "Served", width: width, numeric: true))
@@ -75,12 +75,16 @@ fn columns_of(has_pail: Bool) -> List<data_table.Column> {
       "shares",
       "Now",
       sortable: false,
-      width: if has_pail { 170 } else { 220 },
+      width: if has_pail { 136 } else { 220 },
       has_data: false,
     )
   )
+  for form in Form.all {
+    room = if has_pail and form == :compost { 104 } else { width }
+    columns.push(data_table.column(form.name, form.label, width: room, numeric: true))
+  }
+
   columns
-    + Form.all.map(form => data_table.column(form.name, form.label, width: width, numeric: true))
 }
 
 pub view Books() {
