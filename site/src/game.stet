@@ -8,6 +8,7 @@ import ./harvest as harvests { Harvest }
 import ./home as homes { Home }
 import ./kinds { Kind }
 import ./menu { Recipe }
+import ./score { Bests }
 import ./words
 
 const tick_length = 300ms
@@ -17,6 +18,7 @@ live saved = storage.slot<Home?>("worm-bin", none, on.outside_change: pause())
 
 pub live home = @saved.value else homes.start(none)
 pub live house = @home.house
+pub live win = @house?.win
 pub live bin = @home.bin
 pub live has_lost_save = @saved.is_unreadable and @saved.value is none
 pub live survey = @bin.survey()
@@ -26,6 +28,17 @@ pub live is_tray_ready = @bin.can_harvest() and @tray.stars() == 3
 pub live overflow_news = match @home.next_overflow() {
   [] => "The next dinner would fit, with nothing thrown out."
   lost => "The next dinner would throw out {words.handfuls(lost.map(item => item.kind))}."
+}
+
+// These have a slot of their own, so that they outlast a new bin, or one that can't be read.
+live saved_bests = storage.slot("worm-bests", Bests())
+
+pub live bests = @saved_bests.value
+
+// This is called at every move after a win, in case the storage was full at first.
+fn keep_score() {
+  (first, score) = (@house?.first else return, copy (@win else return))
+  @saved_bests.change(all => all.enter(first, score))
 }
 
 var ticks_to_wait = 0
@@ -39,6 +52,7 @@ pub fn pause() { @ticks_to_wait = 0 }
 // With no `first` dinner, the new bin is free play.
 pub fn start_over(first: Recipe?) {
   pause()
+  keep_score()
   @saved.set(homes.start(first))
 }
 
@@ -52,6 +66,7 @@ fn move_to(next: Home) -> Bool {
     true
   })
 
+  keep_score()
   if not is_saved {
     pause()
     toasts.show("The bin changed in another tab, so this one has caught up instead.")

@@ -30,11 +30,13 @@ pub fn winning_jars(jars: [Harvest]) -> [Harvest]? {
   none
 }
 
-pub fn victory(jars: [Harvest]) -> Text {
+// Free play has no `thrown_out`.
+pub fn victory(jars: [Harvest], thrown_out: Mass? = none) -> Text {
   days = jars[jars.size - 1].day - menu.opening_day
   stars = jars.sum(jar => jar.stars())
   lost = words.residents(jars.sum(jar => jar.worms), jars.sum(jar => jar.cocoons))
-  "The tomatoes are ripe! It took {days} days, you won {stars} of {3 * jars.size} stars, and {lost} went out with the compost."
+  waste = thrown_out.map(mass => " You threw out {words.grams(mass)} of scraps.") else ""
+  "The tomatoes are ripe! It took {days} days, you won {stars} of {3 * jars.size} stars, and {lost} went out with the compost.{waste}"
 }
 
 fn jar_of(grams: Size) -> Harvest {

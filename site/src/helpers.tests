@@ -2,8 +2,10 @@
 import json
 import test_tabs { BrowserTab, TestColor, css, open_blank_tab, wait }
 import ./bin { Bin }
-import ./home { Home }
+import ./garden
+import ./home as homes { Home }
 import ./kinds { Kind }
+import ./menu { Recipe }
 import ./picture/strata { Point }
 
 // Few frames and no gliding keep the tests quick, and their pictures exact.
@@ -72,4 +74,27 @@ pub fn keep_house(tab: BrowserTab, first: Str) {
 
 pub fn add_handfuls(tab: BrowserTab, count: Int, kind: Kind) {
   for _ in 0..count { tab.click("More {kind.name}") }
+}
+
+// Keeps house with a serving every four days, until the next harvest would ripen the tomatoes.
+pub fn house_nearly_won(first: Recipe) -> Home {
+  var kept = homes.start(first)
+  for day in 0..200 {
+    tray = kept.bin.bottom_tray()
+    if kept.bin.can_harvest() and (tray.stars() == 3 or kept.bin.room() == 0) {
+      if garden.compost_in(kept.bin.jars) + tray.compost() >= garden.tomato_needs { return kept }
+      kept.harvest()
+    }
+
+    if day % 4 == 0 {
+      serve_handfuls(
+        edit kept,
+        kept.house?.pail.waiting.map(item => item.kind).filter(kind => kind != :citrus) else [],
+      )
+    }
+
+    pass_ticks(edit kept, 4)
+  }
+
+  panic("the tomatoes never ripened")
 }

@@ -2,14 +2,17 @@
 import json { Json }
 import ./bin as bins { Bin, BinV1, ticks_per_day }
 import ./cooking
-import ./dinner { Dinner, Handful }
+import ./dinner { Dinner, Handful, handful }
+import ./garden
 import ./grid { Column }
 import ./kinds { Kind }
 import ./menu { Recipe }
 import ./pail as pails { Pail }
+import ./score { Score }
 
-// `cooked` has every handful that there has been, wherever it is now.
-pub data House is Json { first: Recipe, cooked: List<Handful>, pail: Pail }
+// `cooked` has every handful that there has been, wherever it is now. `win` is set by the jar that
+// ripens the tomato.
+pub data House is Json { first: Recipe, cooked: List<Handful>, pail: Pail, win: Score? = none }
 
 // Free play has no house.
 pub type Home { pub readonly bin: Bin, pub readonly house: House? = none }
@@ -87,4 +90,8 @@ pub fn Home.harvest(edit self) {
   require @bin.can_harvest()
 
   _ = @bin.harvest()
+  edit house = @house else return
+  if house.win is none and garden.winning_jars(@bin.jars) is some(jars) {
+    house.win = Score(jars, house.pail.thrown_out.size * handful)
+  }
 }

@@ -159,3 +159,14 @@ test "over two months of odd moves, every dinner's grams are where a plain model
 
   expect model.thrown_out.sum() > 0 and home.bin.jars.size > 0
 }
+
+test "a later jar doesn't change the win, though more has been thrown out" {
+  var home = helpers.house_nearly_won(0)
+  expect home.house?.win is none
+  home.harvest()
+  won = Score { stars_missed: 3, thrown_out: 700_000, days: 85 }
+  expect home.house?.win == won and pail_of(home).thrown_out.size == 14
+  pass_ticks(edit home, 60)
+  home.harvest()
+  expect home.house?.win == won and pail_of(home).thrown_out.size > 14
+}

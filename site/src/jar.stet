@@ -68,7 +68,9 @@ pub view JarLabel(number: Size, on.close) {
           " still in the tray, and {words.grams(harvest.unfinished)} of scraps unfinished."
         </p>
         if is_winner {
-          <p class="verdict good">{garden.victory(game.bin.jars[..number + 1])}</p>
+          <p class="verdict good">
+            {garden.victory(game.bin.jars[..number + 1], thrown_out: game.win?.thrown_out)}
+          </p>
         }
         <h3>"Made from"</h3>
         <ul>

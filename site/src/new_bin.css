@@ -3,10 +3,6 @@
   max-width: none;
 }
 
-section {
-  margin: 0 0 12px;
-}
-
 h2 {
   margin: 0;
   font: 700 22px/1.1 var(--font-heading);
@@ -19,9 +15,9 @@ p {
 
 .firsts {
   display: grid;
-  grid-template-columns: repeat(auto-fill, minmax(min(180px, 45%), 1fr));
+  grid-template-columns: repeat(auto-fill, minmax(190px, 1fr));
   gap: 8px;
-  margin-block: 12px 20px;
+  margin-block: 12px 8px;
 }
 
 .first {
@@ -48,7 +44,43 @@ p {
   color: var(--faded-ink);
 }
 
+.best {
+  margin-top: auto;
+  padding: 3px 6px;
+  border-radius: 6px;
+  background: #fbe39b;
+  font-size: 12px;
+}
+
+.best.none {
+  padding-inline: 0;
+  background: none;
+  color: var(--faded-ink);
+  font-style: italic;
+}
+
 .choices {
+  position: sticky;
+  bottom: 0;
   display: flex;
   justify-content: space-between;
+  padding-top: 8px;
+  background: var(--paper);
+  box-shadow: 0 40px var(--paper);
+}
+
+@media (width < 480px) {
+  .firsts {
+    gap: 6px;
+  }
+
+  .first {
+    position: relative;
+    padding-block: 6px;
+  }
+
+  .best.none {
+    position: absolute;
+    inset: 4px 11px auto auto;
+  }
 }

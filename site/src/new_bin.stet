@@ -39,23 +39,17 @@ pub view GamePicker() {
   if not @is_open { return }
 
   <dialog.Dialog class="picker" aria-label="Pick a game" on.close={@is_open = false}>
-    <section>
-      <h2>"Keep house"</h2>
-      <p>
-        "A dinner is cooked every third day, and its scraps wait in a pail of {pail.capacity} handfuls. "
-        "Serve them before it overflows. Which dinner comes first?"
-      </p>
-      <div class="firsts">
-        for first in 0..menu.dinners.size { <First first={first}/> }
-      </div>
-    </section>
-    <section>
-      <h2>"Or play freely"</h2>
-      <p>"Make up any dinner that you like, whenever you like."</p>
-    </section>
+    <h2>"Keep house"</h2>
+    <p>
+      "A dinner is cooked every third day, and its scraps wait in a pail of {pail.capacity} handfuls. "
+      "Serve them before it overflows. Which dinner comes first?"
+    </p>
+    <div class="firsts">
+      for first in 0..menu.dinners.size { <First first={first}/> }
+    </div>
     <div class="choices">
-      <button on.click={start_over(none)}>"Free play"</button>
-      <button class="ghost" on.click={@is_open = false}>"Keep this bin"</button>
+      <span>"Or start again in " <button on.click={start_over(none)}>"Free play"</button></span>
+      <button class="ghost" on.click={@is_open = false}>"Close"</button>
     </div>
   </dialog.Dialog>
 }
@@ -67,5 +61,13 @@ view First(first: Recipe) {
     <b>{dinner.name}</b>
     " "
     <small>{words.handfuls(dinner.caddy)}</small>
+    " "
+    if game.bests.by_first.get(first) is some(best) {
+      <span class="best">
+        "Best: {best.stars_missed.with_noun("star", "stars")} missed, {words.grams(best.thrown_out)} thrown out, {best.days.with_noun("day", "days")}"
+      </span>
+    } else {
+      <span class="best none">"No win yet"</span>
+    }
   </button>
 }

@@ -1,5 +1,7 @@
-import test_tabs { css }
-import ./helpers { keep_house, open_bin, repaint }
+import json
+import test_tabs { BrowserTab, css }
+import ./helpers { house_nearly_won, keep_house, let_days_pass, open_bin, open_home, repaint }
+import ./score { Bests, Score }
 
 with test_tabs
 
@@ -32,4 +34,76 @@ test "a new bin can go back to free play" {
   repaint()
   tab.click("Start over")
   expect tab.value("Label it as") == "Sunday roast" and tab.is_visible("Serve 600 g")
+}
+
+fn read_bests(tab: BrowserTab) -> List<Text> {
+  tab.click("Start a new bin")
+  bests = tab.texts(css(".best"))
+  tab.press("escape")
+  repaint()
+  bests
+}
+
+// The winning jar has two stars, as did the two before it.
+fn win(tab: BrowserTab) {
+  tab.click(css(".tray button"))
+  tab.click("Harvest anyway")
+}
+
+const first_win = "Best: 3 stars missed, 700 g thrown out, 85 days"
+
+test "a win reports what was thrown out by then, and is kept through more waste, a new bin and a reload" {
+  set_time_limit(120s)
+  tab = open_home(house_nearly_won(0))
+  other = open_bin()
+  expect tab.texts(css(".unserved b")) == ["200 g", "700 g"]
+    and read_bests(tab).all(best => best == "No win yet")
+  win(tab)
+  news = "You threw out 700 g of scraps."
+  expect tab.has_text(css("dialog"), news)
+    and tab.has_text(css("dialog"), "85 days, you won 12 of 15 stars")
+  tab.click("Put it on the shelf")
+  expect read_bests(other)[0] == first_win
+  other.close()
+
+  while tab.texts(css(".unserved b"))[1] == "700 g" {
+    tab.click("Wait a week")
+    let_days_pass(3)
+  }
+
+  expect tab.has_text(css(".story"), news)
+  keep_house(tab, "Lemon tart")
+  tab.reload()
+  expect read_bests(tab) == [Text(first_win)] + List.filled(8, Text("No win yet"))
+}
+
+test "a win replaces a worse best, and not a better one" {
+  set_time_limit(120s)
+  (grams, expected) =
+    each((750, first_win), (650, "Best: 3 stars missed, 650 g thrown out, 99 days"))
+  var bests = Bests()
+  bests.enter(0, Score { stars_missed: 3, thrown_out: grams * 1000, days: 99 })
+  tab = open_home(house_nearly_won(0))
+  tab.store(:local, "worm-bests", json.encode(bests))
+  win(tab)
+  tab.reload()
+  expect read_bests(tab)[0] == expected
+}
+
+test "a win that came while the storage was full is saved once there's room" {
+  set_time_limit(120s)
+  tab = open_home(house_nearly_won(0))
+  tab.set_storage_full(true)
+  win(tab)
+  tab.press("escape")
+  tab.set_storage_full(false)
+  if each(true, false) {
+    keep_house(tab, "Lemon tart")
+  } else {
+    tab.click("Wait a day")
+    let_days_pass(1)
+  }
+
+  tab.reload()
+  expect read_bests(tab)[0] == first_win
 }

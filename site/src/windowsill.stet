@@ -24,7 +24,7 @@ pub view Windowsill() {
     <h2>"The windowsill"</h2>
     <p class="story">
       if garden.winning_jars(game.bin.jars) is some(jars) {
-        {garden.victory(jars)}
+        {garden.victory(jars, thrown_out: game.win?.thrown_out)}
       } else if game.bin.jars.is_empty() {
         "This seedling needs {words.grams(tomato_needs)} of compost to bear fruit. Your jars will stand beside it."
       } else {

@@ -51,6 +51,7 @@ test "the jar that brings the compost to three kilos ripens the tomatoes" {
   tab.click("Put it on the shelf")
   expect tab.has_text(css(".story"), news)
     and tab.is_visible(role(:img, "A tomato plant with ripe fruit"))
+  expect not tab.has_text(css(".story"), "threw out") and tab.stored(:local, "worm-bests") is none
   tab.click("Read jar 1")
   expect not tab.has_text(css("dialog"), news)
 }

@@ -1,0 +1,43 @@
+// How well a house was kept, and the best that has been done from each first dinner.
+import json { Json }
+import ./harvest { Harvest }
+import ./menu { Recipe }
+import ./scrap { Mass }
+
+pub data Score is Json { stars_missed: Size, thrown_out: Mass, days: Int }
+
+// `jars` ends with the winning one.
+pub fn Score.new(jars: [Harvest], thrown_out: Mass) -> Score {
+  Score {
+    stars_missed: jars.sum(jar => 3 - jar.stars()),
+    thrown_out,
+    days: jars[jars.size - 1].day - menu.opening_day,
+  }
+}
+
+fn Score.beats(self, other: Score) -> Bool {
+  (@stars_missed, @thrown_out, @days) < (other.stars_missed, other.thrown_out, other.days)
+}
+
+pub type Bests { pub readonly by_first: Map<Recipe, Score> = Map() }
+
+pub Bests is Json
+
+pub fn Bests.new() -> Bests { Bests {} }
+
+pub fn Bests.enter(edit self, first: Recipe, score: Score) {
+  if @by_first.get(first) is some(best) and not score.beats(best) { return }
+  @by_first[first] = score
+}
+
+test "stars count first, then what was thrown out, and then days" {
+  var bests = Bests()
+  for (stars_missed, grams, days, is_best) in [
+    (1, 0, 60, true), (0, 400, 80, true), (0, 450, 70, false), (1, 0, 1, false),
+    (0, 400, 81, false), (0, 400, 79, true), (0, 350, 200, true),
+  ] {
+    score = Score { stars_missed, thrown_out: grams * 1000, days }
+    bests.enter(0, score)
+    expect (bests.by_first.get(0) == score) == is_best and bests.by_first.size == 1
+  }
+}
