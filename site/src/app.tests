@@ -1,5 +1,6 @@
 import test_tabs { css, open_tab, wait }
 import ./helpers { open_bin, serve }
+import ./home
 
 with test_tabs
 
@@ -49,4 +50,11 @@ test "the page fits a phone, and serving brings the bin back into view" {
 test "random clicks, typing and reloads break nothing" {
   set_time_limit(120s)
   open_bin().run_random_steps(60)
+}
+
+test "random clicks break nothing in a house whose pail is about to overflow" {
+  set_time_limit(120s)
+  var kept = home.start(0)
+  helpers.pass_ticks(edit kept, 23)
+  helpers.open_home(kept).run_random_steps(60)
 }

@@ -2,9 +2,10 @@
 import json { Json }
 import ./choice
 import ./climate { room_temperature }
-import ./dinner { Dinner, Handful, bedding, handful, meals_in, scraps_of }
+import ./dinner { Dinner, Handful, bedding, handful, count_in, meals_in, scraps_of, served_as }
 import ./grid { Column, Span, Spot, columns, layers_per_tray, most_layers, steps_between }
 import ./harvest { Harvest, compost_from }
+import ./kinds { Kind }
 import ./noise
 import ./resident { Resident, cocoon_mass, full_grown }
 import ./scrap { Exit, Fate, Mass, Scrap }
@@ -125,10 +126,18 @@ pub fn Bin.refusal(self, handfuls: Size) -> Refusal? {
   none
 }
 
+// How much of a meal's scraps of one kind has gone in, not counting its layers' bedding.
+pub spec fn Bin.fed(self, meal: Int, kind: Kind) -> Int {
+  beds = if kind == :paper { @layers.count(layer => layer.meals[0] == meal) } else { 0 }
+  served_as(@scraps, meal, kind) - beds * bedding
+}
+
 // Puts a meal on the books under today's date, and returns its number. None of it is served yet.
 pub fn Bin.add_meal(edit self, name: Str) -> Size {
   claim result == old @meals.size and @meals == old @meals + [Meal { name, day: old @day() }]
   claim identical(self, Bin { ..old self, meals: @meals })
+  claim every kind: Kind { @fed(result, kind) == 0 }
+  claim every meal: Size, kind: Kind { @fed(meal, kind) == old @fed(meal, kind) }
 
   @meals.push(Meal { name, day: @day() })
   @meals.size - 1
@@ -140,6 +149,31 @@ pub fn Bin.add_layer(edit self, handfuls: [Handful], middle: Column) {
   claim fails == (old @refusal(handfuls.size) is not none)
   claim if fails { identical(self, old self) }
   claim identical(self, Bin { ..old self, layers: @layers, scraps: @scraps })
+
+  // The layer has today's date, and names just the meals that its handfuls came from.
+  claim if succeeds {
+    @layers == old @layers + [Layer { day: old @day(), meals: meals_in(handfuls) }]
+  }
+
+  // Each handful is put down to its own meal, and the bedding to the oldest of them.
+  claim if succeeds {
+    every meal: Size, kind: Kind {
+      @fed(meal, kind) == old @fed(meal, kind) + count_in(handfuls, meal, kind) * handful
+    }
+  }
+
+  claim if succeeds {
+    served_in(@scraps) == old served_in(@scraps) + bedding + handfuls.size * handful
+  }
+
+  claim @scraps.size >= old @scraps.size
+  claim every index, scrap in @scraps {
+    if index < old @scraps.size {
+      identical(scrap, (old @scraps)[index])
+    } else {
+      handfuls.any(item => item.meal == scrap.meal)
+    }
+  }
 
   if @refusal(handfuls.size) is some(refusal) { fail refusal }
   layer = Layer { day: @day(), meals: meals_in(handfuls) }
@@ -175,7 +209,11 @@ pub fn Bin.serve(edit self, dinner: Dinner, middle: Column) {
 
   if @refusal(dinner.caddy.size) is some(refusal) { fail refusal }
   meal = @add_meal(dinner.name)
-  @add_layer(dinner.handfuls_as(meal), middle)
+  handfuls = dinner.handfuls_as(meal)
+  spec named = meals_in(handfuls)
+  prove named.has(handfuls[0].meal) and named[0] == meal and named[named.size - 1] == meal
+  prove named == [meal]
+  @add_layer(handfuls, middle)
 }
 
 spec fn served_in(scraps: [Scrap]) -> Int { scraps.sum(scrap => scrap.served) }
@@ -218,6 +256,7 @@ pub fn Bin.tick(edit self) {
   // Time takes no scrap off the books, and nobody vanishes or jumps.
   claim served_in(@scraps) == old served_in(@scraps)
   claim have_aged(old @scraps, @scraps)
+  claim every meal: Size, kind: Kind { @fed(meal, kind) == old @fed(meal, kind) }
   claim @residents.size >= old @residents.size
   claim every index, before in old @residents {
     @residents[index].id == before.id and steps_between(before.spot, @residents[index].spot) <= 1
@@ -369,6 +408,7 @@ pub fn Bin.harvest(edit self) -> Harvest {
   require @can_harvest()
   claim served_in(@scraps) == old served_in(@scraps)
   claim have_same_books(old @scraps, @scraps)
+  claim every meal: Size, kind: Kind { @fed(meal, kind) == old @fed(meal, kind) }
   claim @floor == old @floor + 4
     and @meals == old @meals
     and @layers == old @layers

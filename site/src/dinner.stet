@@ -22,8 +22,29 @@ pub fn Dinner.mass(self) -> Mass { @caddy.size * handful }
 // A handful of scraps, and the meal that it came from.
 pub data Handful is Json { meal: Size, kind: Kind }
 
+pub spec fn count_in(handfuls: [Handful], meal: Int, kind: Kind) -> Int {
+  handfuls.count(item => item.meal == meal and item.kind == kind)
+}
+
+// Older meals come first, and within a meal the kinds are in the order of the kitchen's list.
+pub spec fn is_oldest_first(handfuls: [Handful]) -> Bool {
+  every later in 0..handfuls.size {
+    every earlier in 0..later { comes_by(handfuls[earlier], handfuls[later]) }
+  }
+}
+
+pub spec fn comes_by(a: Handful, b: Handful) -> Bool {
+  a.meal < b.meal or (a.meal == b.meal and Int(a.kind) <= Int(b.kind))
+}
+
 // This dinner's handfuls, put down to `meal`, in the order of the kitchen's list.
 pub fn Dinner.handfuls_as(self, meal: Size) -> List<Handful> {
+  claim result.size == @caddy.size and is_oldest_first(result)
+  claim every item in result { item.meal == meal }
+  claim every kind: Kind {
+    count_in(result, meal, kind) == @caddy.count(other => other == kind)
+  }
+
   @caddy.map(kind => Handful { meal, kind }).sorted_by(item => Int(item.kind))
 }
 
@@ -33,12 +54,24 @@ pub fn mass_from(meal: Size, handfuls: [Handful]) -> Mass {
 
 // The meals that some handfuls came from, oldest first.
 pub fn meals_in(handfuls: [Handful]) -> List<Size> {
-  var meals = List<Size>()
-  for item in handfuls {
-    if not meals.has(item.meal) { meals.push(item.meal) }
+  claim every meal: Size { result.has(meal) == handfuls.any(item => item.meal == meal) }
+  claim every later in 0..result.size {
+    every earlier in 0..later { result[earlier] < result[later] }
   }
 
-  meals.sorted()
+  sorted = handfuls.map(item => item.meal).sorted()
+  var meals = List<Size>()
+  for index, meal in sorted {
+    invariant every other: Size { meals.has(other) == sorted[..index].has(other) }
+    invariant index == 0 or meals.last() == sorted[index - 1]
+    invariant every later in 0..meals.size {
+      every earlier in 0..later { meals[earlier] < meals[later] }
+    }
+
+    if meals.last() != meal { meals.push(meal) }
+  }
+
+  meals
 }
 
 // A heap is five pockets wide. Against a wall it has less room, and so is deeper.
@@ -56,10 +89,20 @@ fn heap(mass: Mass, middle: Column) -> [Mass; columns] {
   amounts
 }
 
+pub spec fn served_as(scraps: [Scrap], meal: Int, kind: Kind) -> Int {
+  scraps.sum(scrap => if scrap.meal == meal and scrap.kind == kind { scrap.served } else { 0 })
+}
+
 // The scraps of a new layer: its bedding, which is put down to the meal `oldest`, and then a heap
 // for each meal's handfuls of each kind.
 pub fn scraps_of(handfuls: [Handful], oldest: Size, layer: Size, middle: Column) -> List<Scrap> {
   claim result.sum(scrap => scrap.served) == bedding + handfuls.size * handful
+  claim every meal: Size, kind: Kind {
+    served_as(result, meal, kind)
+      == count_in(handfuls, meal, kind) * handful
+        + if meal == oldest and kind == :paper { bedding } else { 0 }
+  }
+
   claim every scrap in result {
     (scrap.meal == oldest or handfuls.any(item => item.meal == scrap.meal))
       and scrap.worm == 0
@@ -69,6 +112,21 @@ pub fn scraps_of(handfuls: [Handful], oldest: Size, layer: Size, middle: Column)
   var scraps: List<Scrap> = [Scrap(:paper, oldest, layer, [bedding_per_pocket; columns])]
   var rest: List<Handful> = handfuls
   while not rest.is_empty() {
+    invariant scraps.sum(scrap => scrap.served) + rest.size * handful
+      == bedding + handfuls.size * handful
+    invariant every meal: Size, kind: Kind {
+      served_as(scraps, meal, kind) + count_in(rest, meal, kind) * handful
+        == count_in(handfuls, meal, kind) * handful
+          + if meal == oldest and kind == :paper { bedding } else { 0 }
+    }
+
+    invariant every item in rest { handfuls.has(item) }
+    invariant every scrap in scraps {
+      (scrap.meal == oldest or handfuls.any(item => item.meal == scrap.meal))
+        and scrap.worm == 0
+        and every spot, _ in scrap.portions { spot.layer == layer }
+    }
+
     next = copy rest[0]
     mass = rest.count(item => item == next) * handful
     scraps.push(Scrap(next.kind, next.meal, layer, heap(mass, middle)))

@@ -170,3 +170,17 @@ test "a later jar doesn't change the win, though more has been thrown out" {
   home.harvest()
   expect home.house?.win == won and pail_of(home).thrown_out.size > 14
 }
+
+test "a save is refused if a handful is missing, in two places or under the wrong dinner" {
+  var home = start(0)
+  serve_handfuls(edit home, [:bread])
+  honest = json.encode(home)
+  (bread, peel) = (`{"meal":6,"kind":"bread"}`, `{"meal":6,"kind":"peelings"}`)
+  forged = each(
+    honest.replace("\"waiting\":[{peel},", `"waiting":[`),
+    honest.replace(`"thrown_out":[]`, "\"thrown_out\":[{bread}]"),
+    honest.replace("\"waiting\":[{peel}", `"waiting":[{"meal":5,"kind":"peelings"}`),
+    honest.replace(`"caddy":[]`, `"caddy":["bread"]`),
+  )
+  expect json.try_decode<Home>(honest) == home and json.try_decode<Home>(forged) is none
+}

@@ -6,8 +6,16 @@ import ./scrap { Mass }
 
 pub data Score is Json { stars_missed: Size, thrown_out: Mass, days: Int }
 
+// 2 Mar is the bin's day 29.
+pub spec fn Score.is_for(self, jars: [Harvest]) -> Bool {
+  @stars_missed == 3 * jars.size - jars.sum(jar => jar.stars())
+    and @days == jars[jars.size - 1].day - 29
+}
+
 // `jars` ends with the winning one.
 pub fn Score.new(jars: [Harvest], thrown_out: Mass) -> Score {
+  claim result.is_for(jars) and result.thrown_out == thrown_out
+
   Score {
     stars_missed: jars.sum(jar => 3 - jar.stars()),
     thrown_out,
@@ -16,6 +24,15 @@ pub fn Score.new(jars: [Harvest], thrown_out: Mass) -> Score {
 }
 
 fn Score.beats(self, other: Score) -> Bool {
+  claim result
+    == if @stars_missed != other.stars_missed {
+      @stars_missed < other.stars_missed
+    } else if @thrown_out != other.thrown_out {
+      @thrown_out < other.thrown_out
+    } else {
+      @days < other.days
+    }
+
   (@stars_missed, @thrown_out, @days) < (other.stars_missed, other.thrown_out, other.days)
 }
 
@@ -26,6 +43,15 @@ pub Bests is Json
 pub fn Bests.new() -> Bests { Bests {} }
 
 pub fn Bests.enter(edit self, first: Recipe, score: Score) {
+  claim @by_first.get(first) == match (old @by_first).get(first) {
+    some(best) if not score.beats(best) => best
+    else => score
+  }
+
+  claim every other: Recipe {
+    other == first or @by_first.get(other) == (old @by_first).get(other)
+  }
+
   if @by_first.get(first) is some(best) and not score.beats(best) { return }
   @by_first[first] = score
 }

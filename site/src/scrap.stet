@@ -78,6 +78,7 @@ pub Scrap is Json
 // A scrap's line in the books, as proofs see it.
 pub spec data Books {
   meal: Int,
+  kind: Kind,
   served: Int,
   food: Int,
   worm: Int,
@@ -89,6 +90,7 @@ pub spec data Books {
 pub spec fn Scrap.books(self) -> Books {
   Books {
     meal: @meal,
+    kind: @kind,
     served: @served,
     food: @harvested_food + @portions.values().sum(portion => portion.firm + portion.soft),
     worm: @worm + @harvested_worm,
@@ -102,6 +104,7 @@ pub spec fn Scrap.books(self) -> Books {
 // and water never turn into anything else.
 pub spec fn Books.can_follow(self, before: Books) -> Bool {
   @meal == before.meal
+    and @kind == before.kind
     and @served == before.served
     and @food <= before.food
     and @compost >= before.compost
