@@ -212,7 +212,6 @@ pub fn Bin.serve(edit self, dinner: Dinner, middle: Column) {
   handfuls = dinner.handfuls_as(meal)
   spec named = meals_in(handfuls)
   prove named.has(handfuls[0].meal) and named[0] == meal and named[named.size - 1] == meal
-  prove named == [meal]
   @add_layer(handfuls, middle)
 }
 

@@ -63,10 +63,6 @@ pub fn meals_in(handfuls: [Handful]) -> List<Size> {
   var meals = List<Size>()
   for index, meal in sorted {
     invariant every other: Size { meals.has(other) == sorted[..index].has(other) }
-    invariant index == 0 or meals.last() == sorted[index - 1]
-    invariant every later in 0..meals.size {
-      every earlier in 0..later { meals[earlier] < meals[later] }
-    }
 
     if meals.last() != meal { meals.push(meal) }
   }

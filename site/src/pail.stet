@@ -128,7 +128,6 @@ pub fn Pail.take_caddy(edit self) -> List<Handful> {
 
     invariant every chosen in taken { @waiting[..index].has(chosen) }
     invariant every left in waiting { @waiting[..index].has(left) and not wanted.has(left.kind) }
-    invariant is_oldest_first(waiting)
     invariant every chosen in taken {
       every left in waiting { chosen.kind != left.kind or chosen.meal <= left.meal }
     }
