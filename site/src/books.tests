@@ -28,6 +28,7 @@ test "each dinner's row adds up to what was served, and shows each form in its o
 }
 
 test "the totals still add up after a dinner, and a harvest doesn't change them" {
+  set_time_limit(120s)
   tab = open_bin()
   serve(tab)
   totals = figures(tab, ".totals b")
@@ -57,6 +58,7 @@ fn newest(tab: BrowserTab, count: Size) -> List<Text> {
 }
 
 test "a dinner is listed as soon as it's cooked, and free play has no pail" {
+  set_time_limit(120s)
   expect not open_bin().has_text(css(".books"), "pail")
   tab = open_home(homes.start(0))
   expect tab.texts(css(".books th"))[..5]

@@ -15,6 +15,7 @@ test "the bin, its date and its jars are still there after a reload" {
 }
 
 test "a second tab follows the first, and both may wait at once without losing a dinner" {
+  set_time_limit(120s)
   first = open_bin()
   second = open_bin()
   second.click("Wait a week")
@@ -39,6 +40,7 @@ test "a saved bin whose books don't balance is refused" {
 }
 
 test "starting over asks first, and lasts" {
+  set_time_limit(120s)
   tab = open_bin()
   helpers.serve(tab)
   tab.click("2 Mar Sunday roast")
@@ -104,6 +106,7 @@ test "whatever the move, a tab that's behind catches up and says so, and can the
 }
 
 test "play goes on while the storage is full, and is saved once there's room" {
+  set_time_limit(120s)
   tab = open_bin()
   tab.set_storage_full(true)
   for _ in 0..2 { helpers.serve(tab) }

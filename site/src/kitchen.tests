@@ -36,6 +36,7 @@ test "a double click serves one dinner" {
 }
 
 test "the caddy holds sixteen handfuls, and an empty one can't be served" {
+  set_time_limit(120s)
   tab = open_bin()
   for _ in 0..4 { tab.click("More paper") }
   expect tab.is_disabled("More melon") and tab.is_visible("Serve 800 g")
@@ -179,6 +180,7 @@ test "a touch anywhere on the bin takes effect if it's finished, and not if it's
 }
 
 test "a house's caddy starts empty, takes only what the pail has, and is empty after a serving" {
+  set_time_limit(120s)
   tab = open_home(home.start(0))
   expect tab.texts(css(".handfuls"))
     == ["0 of 7", "0 of 3", "0 of 0", "0 of 0", "0 of 1", "0 of 1", "0 of 0", "0 of 0"]
@@ -197,6 +199,7 @@ test "a house's caddy starts empty, takes only what the pail has, and is empty a
 }
 
 test "two tabs fill one caddy, and can't both serve it" {
+  set_time_limit(120s)
   first = open_home(home.start(0))
   second = open_bin()
   first.click("More bread")

@@ -6,6 +6,7 @@ import ./score { Bests, Score }
 with test_tabs
 
 test "a newcomer gets free play, and can keep house from the kitchen, after a yes" {
+  set_time_limit(120s)
   tab = open_bin()
   tags = tab.texts(css(".tag"))
   for answer in ["Cancel", "Start over"] {

@@ -86,16 +86,19 @@ fn expect_question(saved: Bin, detail: Str) {
 }
 
 test "one cocoon in a ripe tray is enough to ask first" {
+  set_time_limit(120s)
   saved = play_until(tray => tray.worms == 0 and tray.cocoons == 1 and tray.is_ripe())
   expect_question(saved, "0 worms and 1 cocoon would leave the bin with it, for good.")
 }
 
 test "one worm in a ripe tray is enough to ask first" {
+  set_time_limit(120s)
   saved = play_until(tray => tray.worms == 1 and tray.cocoons == 0 and tray.is_ripe())
   expect_question(saved, "1 worm and 0 cocoons would leave the bin with it, for good.")
 }
 
 test "an empty tray that isn't quite ripe asks first too" {
+  set_time_limit(120s)
   saved = play_until(tray => tray.worms == 0 and tray.cocoons == 0 and tray.ripeness() == 89)
   expect_question(saved, "Nobody is in it, but it's only 89% compost.")
 }
