@@ -1,14 +1,14 @@
 // The whole bin: its meals, its scraps and its residents, and what happens to them as time passes.
 import json { Json }
 import ./choice
-import ./climate { room_temperature }
+import ./climate { Cure, room_temperature }
 import ./dinner { Dinner, Handful, bedding, handful, count_in, meals_in, scraps_of, served_as }
 import ./grid { Column, Span, Spot, columns, layers_per_tray, most_layers, steps_between }
 import ./harvest { Harvest, compost_from }
 import ./kinds { Kind }
 import ./noise
 import ./resident { Resident, cocoon_mass, full_grown }
-import ./scrap { Exit, Fate, Mass, Scrap }
+import ./scrap { Exit, Fate, Mass, Portion, Scrap }
 import ./survey { Morsel, Survey }
 
 pub const ticks_per_day = 4
@@ -213,6 +213,36 @@ pub fn Bin.serve(edit self, dinner: Dinner, middle: Column) {
   spec named = meals_in(handfuls)
   prove named.has(handfuls[0].meal) and named[0] == meal and named[named.size - 1] == meal
   @add_layer(handfuls, middle)
+}
+
+pub fn Bin.needs(self, cure: Cure, spot: Spot) -> Bool {
+  @span().has(spot) and @survey().climate(spot).needs(cure)
+}
+
+// Puts a handful of a cure into one pocket, and on the books of `meal`.
+pub fn Bin.tuck_in(edit self, cure: Cure, spot: Spot, meal: Size) {
+  require meal < @meals.size and @needs(cure, spot)
+
+  // No time passes, nobody moves, there's no new layer, and every older scrap is as it was.
+  claim identical(self, Bin { ..old self, scraps: @scraps })
+  claim @scraps.size == old @scraps.size + 1 and identical(@scraps[..old @scraps.size], old @scraps)
+
+  // The new one is 50 g, all in that pocket, and no other meal or kind gains by it.
+  claim is_fresh_handful(@scraps[old @scraps.size], cure.kind, meal, spot)
+  claim every other: Size, kind: Kind {
+    @fed(other, kind)
+      == old @fed(other, kind) + if other == meal and kind == cure.kind { handful } else { 0 }
+  }
+
+  @scraps.push(Scrap.in_pocket(cure.kind, meal, spot, handful))
+}
+
+spec fn is_fresh_handful(scrap: Scrap, kind: Kind, meal: Int, spot: Spot) -> Bool {
+  scrap.kind == kind
+    and scrap.meal == meal
+    and scrap.served == 50_000
+    and scrap.portions.get(spot) == Portion { firm: 50_000 }
+    and every other, _ in scrap.portions { other == spot }
 }
 
 spec fn served_in(scraps: [Scrap]) -> Int { scraps.sum(scrap => scrap.served) }

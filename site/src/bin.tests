@@ -184,3 +184,56 @@ test "a layer can mix meals, and a meal can be spread over layers" {
   expect bin.layers[1..] == [Layer { day: 1, meals: [1, 2] }, Layer { day: 3, meals: [2] }]
   expect bin.fate_of(stew).total() == 148_000 and bin.fate_of(salad).total() == 198_000
 }
+
+// Sixteen melon against the left wall, two days on.
+fn smothered() -> Bin {
+  var bin = Bin(soup, 30)
+  pass_days(edit bin, 10)
+  bin.serve(Dinner { name: "Melon", caddy: List.filled(16, Kind.melon) }, 0)
+  pass_days(edit bin, 2)
+  bin
+}
+
+const worst = Spot { layer: 1, column: 0 }
+
+test "a cure goes into its own pocket alone, and changes nothing else" {
+  cure = each(Cure.paper, Cure.eggshell)
+  before = smothered()
+  var bin = copy before
+  bin.tuck_in(cure, worst, 1)
+  expect bin == Bin { ..before, scraps: bin.scraps }
+  for spot in bin.span().spots() {
+    added = Morsel {
+      scrap: before.scraps.size,
+      kind: cure.kind,
+      meal: 1,
+      portion: Portion { firm: 50_000 },
+    }
+
+    expect bin.survey().pocket(spot).morsels
+      == before.survey().pocket(spot).morsels + if spot == worst { [added] } else { [] }
+  }
+}
+
+test "a cure softens, is eaten and is harvested like any scrap" {
+  var bin = smothered()
+  bin.tuck_in(:paper, worst, 1)
+  tucked = bin.scraps.size - 1
+  bin.tick()
+  expect bin.scraps[tucked].portion_at(worst).soft > 0
+  for _ in 0..3 {
+    pass_days(edit bin, 20)
+    bin.serve(soup, 0)
+  }
+
+  // Rot alone would leave at most 15% of it as compost.
+  fate = bin.scraps[tucked].fate()
+  expect fate.total() == 50_000 and fate.compost > 7500
+  _ = bin.harvest()
+  expect bin.scraps[tucked].fate() == fate and not bin.scraps[tucked].portions.has(worst)
+}
+
+test "a pocket that isn't in the bin needs no cure" {
+  expect smothered().needs(:paper, worst)
+  expect not smothered().needs(:paper, Spot { layer: 2, column: 0 })
+}

@@ -1,5 +1,5 @@
 // What it's like inside one pocket, and what a worm thinks of that.
-import ./kinds { Percent }
+import ./kinds { Kind, Percent }
 
 pub const room_temperature = 19
 pub const hot_temperature = 30
@@ -17,10 +17,16 @@ pub data Climate {
   ph: Int = neutral_ph,
 }
 
-pub table Trouble | cure: Str {
+pub table Trouble | prevention: Str {
   hot             | "Serve less, or heap it away from the last meal."
   sour            | "Add eggshell, or serve less citrus."
   airless         | "Add paper, or serve less melon."
+}
+
+// What can be tucked into a pocket that has a trouble. Only time helps one that's hot.
+pub table Cure | kind: Kind | trouble: Trouble {
+  paper    | :paper    | :airless
+  eggshell | :eggshell | :sour
 }
 
 pub fn Climate.has(self, trouble: Trouble) -> Bool {
@@ -32,6 +38,12 @@ pub fn Climate.has(self, trouble: Trouble) -> Bool {
 }
 
 pub fn Climate.troubles(self) -> List<Trouble> { Trouble.all.filter(trouble => @has(trouble)) }
+
+pub fn Climate.needs(self, cure: Cure) -> Bool {
+  claim result == ((cure.kind == :paper and @air < 35) or (cure.kind == :eggshell and @ph <= 55))
+
+  @has(cure.trouble)
+}
 
 pub fn Climate.is_safe(self) -> Bool {
   claim result == (@temperature < hot_temperature and @ph > sour_ph and @air >= least_air)

@@ -107,7 +107,7 @@ view Outlook() {
       <p class="verdict" class.bad={not is_all_clear} class.good={is_all_clear} role="status">
         if troubles.first() is some(first) {
           <b>"This would turn {listed(troubles)}."</b>
-          " {first.cure}"
+          " {first.prevention}"
         } else if not is_all_clear {
           <b>"This would turn the scraps below it {listed(ahead.below)}."</b>
           " Heap it elsewhere, or wait a few days."

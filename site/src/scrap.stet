@@ -131,6 +131,13 @@ pub fn Scrap.new(kind: Kind, meal: Size, layer: Size, amounts: [Mass; columns]) 
   Scrap { kind, meal, served: amounts.sum(), portions }
 }
 
+// A scrap that's all in one pocket.
+pub fn Scrap.in_pocket(kind: Kind, meal: Size, spot: Spot, firm: Mass) -> Scrap {
+  var portions = Map<Spot, Portion>()
+  portions[spot] = Portion { firm }
+  Scrap { kind, meal, served: firm, portions }
+}
+
 pub fn Scrap.portion_at(self, spot: Spot) -> Portion { @portions.get(spot) else Portion {} }
 
 pub spec fn Scrap.compost_lying_in(self, tray: Span) -> Int {
