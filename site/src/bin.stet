@@ -222,10 +222,7 @@ pub fn Bin.needs(self, cure: Cure, spot: Spot) -> Bool {
 // Puts a handful of a cure into one pocket, and on the books of `meal`.
 pub fn Bin.tuck_in(edit self, cure: Cure, spot: Spot, meal: Size) {
   require meal < @meals.size and @needs(cure, spot)
-
-  // No time passes, nobody moves, there's no new layer, and every older scrap is as it was.
-  claim identical(self, Bin { ..old self, scraps: @scraps })
-  claim @scraps.size == old @scraps.size + 1 and identical(@scraps[..old @scraps.size], old @scraps)
+  claim @only_adds_a_scrap_to(old self)
 
   // The new one is 50 g, all in that pocket, and no other meal or kind gains by it.
   claim is_fresh_handful(@scraps[old @scraps.size], cure.kind, meal, spot)
@@ -237,7 +234,14 @@ pub fn Bin.tuck_in(edit self, cure: Cure, spot: Spot, meal: Size) {
   @scraps.push(Scrap.in_pocket(cure.kind, meal, spot, handful))
 }
 
-spec fn is_fresh_handful(scrap: Scrap, kind: Kind, meal: Int, spot: Spot) -> Bool {
+// No time has passed, nobody has moved, there's no new layer, and every older scrap is as it was.
+pub spec fn Bin.only_adds_a_scrap_to(self, before: Bin) -> Bool {
+  identical(self, Bin { ..before, scraps: @scraps })
+    and @scraps.size == before.scraps.size + 1
+    and identical(@scraps[..before.scraps.size], before.scraps)
+}
+
+pub spec fn is_fresh_handful(scrap: Scrap, kind: Kind, meal: Int, spot: Spot) -> Bool {
   scrap.kind == kind
     and scrap.meal == meal
     and scrap.served == 50_000

@@ -1,10 +1,11 @@
 // One game, as it's saved: a bin, and for a player who keeps house, the household that feeds it.
 import json { Json }
 import ./bin as bins { Bin, BinV1, Meal, ticks_per_day }
+import ./climate { Cure }
 import ./cooking
 import ./dinner { Dinner, Handful, count_in, handful }
 import ./garden
-import ./grid { Column }
+import ./grid { Column, Spot }
 import ./kinds { Kind }
 import ./menu { Recipe }
 import ./pail as pails { Pail, of_kind }
@@ -192,6 +193,58 @@ pub fn Home.serve_caddy(edit self, middle: Column) {
   edit house = @house else panic("only a house has a pail")
   if @bin.refusal(house.pail.caddy.size) is some(refusal) { fail refusal }
   @bin.add_layer(house.pail.take_caddy(), middle)
+}
+
+// The caddy's handfuls count, since they're in the pail until they're served.
+pub fn Home.has_to_hand(self, cure: Cure) -> Bool {
+  @house is not some(house) or of_kind(house.pail.waiting, cure.kind) > 0
+}
+
+// Returns false if the pocket doesn't need the cure, or there's none to hand.
+pub fn Home.tuck_in(edit self, cure: Cure, spot: Spot) -> Bool {
+  // Nothing else stands in the way, such as a bin that's full or was fed that day.
+  claim result
+    == (old @bin.needs(cure, spot)
+      and if old @house is some(before) { before.pail.waiting.any(item => item.kind == cure.kind) })
+  claim if not result { identical(self, old self) }
+
+  // Paper goes only into an airless pocket, and eggshell only into a sour one.
+  claim if result {
+    climate = old @bin.survey().climate(spot)
+    (cure.kind == :paper and climate.air < 35) or (cure.kind == :eggshell and climate.ph <= 55)
+  }
+
+  // It passes no time, moves nobody and makes no layer, and no other pocket's scraps change.
+  claim if result { @bin.only_adds_a_scrap_to(old @bin) }
+
+  // In free play it's the layer's dinner's. In a house it's the pail's oldest, and stays with its
+  // own.
+  claim (@house is none) == (old @house is none)
+  claim if result {
+    tucked = @bin.scraps[old @bin.scraps.size]
+    bins.is_fresh_handful(tucked, cure.kind, tucked.meal, spot)
+      and if old @house is some(before) and @house is some(after) {
+        before.pail.waiting.has(Handful { meal: tucked.meal, kind: cure.kind })
+          and (every item in before.pail.waiting {
+            item.kind != cure.kind or tucked.meal <= item.meal
+          })
+          and after == House { ..before, pail: after.pail }
+          and after.pail.waiting.size == before.pail.waiting.size - 1
+          and after.pail.thrown_out == before.pail.thrown_out
+      } else {
+        tucked.meal == @bin.layers[spot.layer].meals[0]
+      }
+  }
+
+  if not (@bin.needs(cure, spot) and @has_to_hand(cure)) { return false }
+  meal = if edit @house is some(house) {
+    house.pail.take_oldest(cure.kind).meal
+  } else {
+    @bin.layers[spot.layer].meals[0]
+  }
+
+  @bin.tuck_in(cure, spot, meal)
+  true
 }
 
 pub fn Home.harvest(edit self) {

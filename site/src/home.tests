@@ -92,6 +92,36 @@ test "a pail that's filled exactly loses nothing, and a dinner's peelings go bef
   expect home.next_overflow().map(item => item.kind) == [Kind.peelings] + List.filled(6, Kind.melon)
 }
 
+const under_heap = Spot { layer: 6, column: 2 }
+
+test "a cure is refused by a pocket without its trouble, or outside the bin" {
+  (recipe, cure) = each((8, Cure.eggshell), (7, Cure.paper), (6, Cure.paper), (6, Cure.eggshell))
+  var home = start(none)
+  home.serve(menu.dinners[recipe], 2)
+  pass_ticks(edit home, 8)
+  before = copy home
+  expect not home.bin.survey().climate(under_heap).is_safe()
+  for spot in [under_heap, Spot { layer: 6, column: 7 }, Spot { layer: 7, column: 2 }] {
+    expect not home.tuck_in(cure, spot) and home == before
+  }
+}
+
+test "a house's cure waits for a dinner that has some, and stays with that dinner" {
+  var home = start(8)
+  serve_handfuls(edit home, menu.dinners[8].caddy)
+  pass_ticks(edit home, 35)
+  expect home.bin.needs(:paper, under_heap) and pail_of(home).waiting.size == 19
+  before = copy home
+  expect not home.tuck_in(:paper, under_heap) and home == before
+
+  // The picnic of 11 Mar has one handful of paper.
+  home.tick()
+  (salad, picnic) = (6, 9)
+  expect home.tuck_in(:paper, under_heap) and home.bin.layers == before.bin.layers
+  expect grams_of(home, salad) == (448, 0, 0) and grams_of(home, picnic) == (50, 200, 0)
+  expect json.decode<Home>(json.encode(home)) == home
+}
+
 // The rules again, with a row of counts for each dinner in place of a queue.
 data Model { pail: List<List<Int>> = [], served: List<Int> = [], thrown_out: List<Int> = [] }
 
@@ -120,6 +150,59 @@ fn Model.serve(edit self, take caddy: List<Int>) {
       if taken > 0 { @served[meal] += 50 * taken + replace(edit bedding, 0) }
     }
   }
+}
+
+// Returns false if the pail has none.
+fn Model.tuck_in(edit self, kind: Kind) -> Bool {
+  meal = @pail.find_where(row => row[Int(kind)] > 0) else return false
+  @pail[meal][Int(kind)] -= 1
+  @served[meal] += 50
+  true
+}
+
+test "with every cure tried on every pocket, each dinner's grams are where the model has them" {
+  set_time_limit(120s)
+  first: Recipe = each(2, 4, 7)
+  var home = start(first), model = Model {}, tucked = Set<Kind>()
+  model.cook(menu.dinners[first])
+  for tick in 1..=240 {
+    // Holding the cures back, and heaping the rest against a wall, makes for bad pockets.
+    caddy =
+      pail_of(home).waiting.map(item => item.kind).filter(kind => kind is not :paper | :eggshell)
+    if tick % 24 == 1 and home.bin.refusal(caddy.size) is none {
+      for kind in caddy { home.pick(kind) }
+      model.serve(Kind.all.map(kind => Int(pail_of(home).caddy.count(other => other == kind))))
+      home.serve_caddy(0)
+    }
+
+    for spot in if tick % 6 == 0 {
+      home.bin.span().spots().filter(spot => spot.column < 2)
+    } else {
+      []
+    } {
+      for cure in Cure.all {
+        climate = home.bin.survey().climate(spot)
+        is_bad = if cure == :paper { climate.air < 35 } else { climate.ph <= 55 }
+        is_tucked = is_bad and model.tuck_in(cure.kind)
+        expect home.tuck_in(cure, spot) == is_tucked
+        if is_tucked { tucked.add(cure.kind) }
+      }
+    }
+
+    if home.bin.room() == 0 { home.harvest() }
+    home.tick()
+    if tick % 12 == 0 {
+      model.cook(menu.dinners[(first + tick / 12) % 9])
+      home = json.decode<Home>(json.encode(home))
+    }
+
+    for index, row in model.pail {
+      expect grams_of(home, 6 + index)
+        == (model.served[index], 50 * row.sum(), model.thrown_out[index])
+    }
+  }
+
+  expect tucked.size == 2 and model.thrown_out.sum() > 0
 }
 
 test "over two months of odd moves, every dinner's grams are where a plain model has them" {

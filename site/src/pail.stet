@@ -92,6 +92,28 @@ pub fn Pail.add(edit self, cooked: [Handful]) {
   self = Pail { waiting, thrown_out: @thrown_out + lost, caddy }
 }
 
+// Takes out the oldest handful of a kind, even if the caddy was counting on it.
+pub fn Pail.take_oldest(edit self, kind: Kind) -> Handful {
+  require of_kind(@waiting, kind) > 0
+  claim result.kind == kind and (old @waiting).has(result)
+  claim every item in old @waiting { item.kind != kind or result.meal <= item.meal }
+  claim @waiting.size == old @waiting.size - 1 and @thrown_out == old @thrown_out
+  claim every item in @waiting { (old @waiting).has(item) }
+  claim every meal: Size, other: Kind {
+    count_in(@waiting, meal, other)
+      == count_in(old @waiting, meal, other)
+        - if meal == result.meal and other == kind { 1 } else { 0 }
+  }
+
+  claim every other: Kind {
+    @in_caddy(other) == min(old @in_caddy(other), of_kind(@waiting, other))
+  }
+
+  if @in_caddy(kind) == of_kind(@waiting, kind) { @put_back(kind) }
+  oldest = @waiting.find_where(item => item.kind == kind) else panic("the pail has none")
+  @waiting.remove(oldest)
+}
+
 // Empties the caddy, and returns its handfuls, which are the oldest of each kind.
 pub fn Pail.take_caddy(edit self) -> List<Handful> {
   claim @caddy.is_empty() and @thrown_out == old @thrown_out

@@ -48,3 +48,13 @@ test "an overflow shrinks the caddy to what's left, counting the new dinner, and
   pail.add(some_of(3, :peelings, 2))
   expect pail.caddy == [:peelings, :peelings, :paper]
 }
+
+test "a cure is the oldest of its kind, and comes out of the caddy only if there's none to spare" {
+  var pail = pail_of(some_of(1, :greens, 0) + some_of(1, :paper, 0) + some_of(2, :paper, 1))
+  for kind in [Kind.paper, :greens, :paper] { pail.pick(kind) }
+  expect pail.take_oldest(:paper) == Handful { meal: 0, kind: :paper }
+    and pail.in_caddy(:paper) == 2
+  expect pail.take_oldest(:paper) == Handful { meal: 1, kind: :paper }
+  expect pail.caddy == [:greens, :paper]
+  expect pail.waiting == some_of(1, :greens, 0) + some_of(1, :paper, 1) and pail.thrown_out == []
+}
