@@ -29,6 +29,15 @@ fn Entry.account(self) -> Account {
   Account { food: @food, worm: @worm, compost: @compost, gas: @gas, water: @water }
 }
 
+fn Entry.grams(self, field: Str) -> Int {
+  match field {
+    "served" => @served
+    "in_pail" => @in_pail
+    "thrown_out" => @thrown_out
+    else => @account().grams(Form.from_name(field) else panic("no such column"))
+  }
+}
+
 // `served` comes from what went in, and the rest from where it is now, so a reader can check the
 // sum.
 fn entries_of(home: Home) -> List<Entry> {
@@ -109,7 +118,7 @@ pub view Books() {
           "number" => "{words.date(game.bin.meals.get(entry.number)?.day else 0)}"
           "shares" => <AccountBar account={entry.account()}/>
           else => <span class="grams" data-of={caption(field)}>
-            "{@table.cell_text(entry, field)} g"
+            "{entry.grams(field).with_commas()} g"
           </span>
         }
       }
@@ -143,6 +152,6 @@ view Totals(entries: List<Entry>, has_pail: Bool) {
     } else {
       "Each dinner goes in with {words.grams(bedding)} of paper bedding."
     }
-    " What has left in jars is counted too."
+    " A cure that's tucked in counts as served. What has left in jars is counted too."
   </p>
 }

@@ -1,5 +1,7 @@
 // What the inspector says about one pocket, or one dinner.
 import ./account { Account, Form }
+import ./climate { Cure }
+import ./cures { TuckIn }
 import ./dinner { mass_from }
 import ./game
 import ./grid { Spot, columns }
@@ -30,6 +32,9 @@ pub view PocketDetails(spot: Spot) {
       is_bad={not climate.is_safe()}
     />
   </dl>
+  for cure in Cure.all {
+    if climate.needs(cure) { <TuckIn cure={cure} spot={spot}/> }
+  }
   <ul class="contents" aria-label="What's in it">
     for (meal, mass) in game.survey.pocket(spot).by_meal() key meal {
       if mass >= gram / 2 {

@@ -2,8 +2,9 @@
 import storage
 import widgets/toasts
 import ./bin as bins { ticks_per_day }
+import ./climate { Cure }
 import ./dinner { Dinner }
-import ./grid { Column }
+import ./grid { Column, Spot }
 import ./harvest as harvests { Harvest }
 import ./home as homes { Home }
 import ./kinds { Kind }
@@ -95,6 +96,11 @@ pub fn serve(dinner: Dinner, middle: Column) -> Bool {
   if not move_to(next) { return false }
   @ticks_to_wait = max(@ticks_to_wait, ticks_per_day)
   true
+}
+
+pub fn tuck_in(cure: Cure, spot: Spot) {
+  var next = copy @home
+  if next.tuck_in(cure, spot) { _ = move_to(next) }
 }
 
 // Returns the new jar's place on the shelf. `agreed` is the tray as the player saw it, and if

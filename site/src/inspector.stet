@@ -6,7 +6,8 @@ import ./picture/colors { hex }
 import ./picture/lens { Lens }
 
 pub view Inspector() {
-  <section class="panel inspector" aria-label="Look closer">
+  // A cure's button goes once it has worked, and then the panel takes the focus.
+  <section class="panel inspector" aria-label="Look closer" tabindex="-1">
     <h2>"Look closer"</h2>
     <div class="lenses" role="group" aria-label="Tint the pockets by">
       for choice in Lens.all {
