@@ -1,5 +1,6 @@
 // What a seasoned keeper would say to do next.
 import ./bin as bins { Bin, ticks_per_day }
+import ./climate { Cure }
 import ./grid { layers_per_tray }
 import ./home { Home }
 import ./survey { Survey }
@@ -31,7 +32,7 @@ pub fn advise(home: Home, survey: Survey) -> Text {
   }
 
   if not survey.climates.all(climate => climate.is_safe()) {
-    return "Worms shun a bad pocket, so its food is rotting uneaten. Give it time to recover."
+    return "Worms shun a bad pocket, so its food is rotting uneaten. {remedy(home, survey)}"
   }
 
   if bin.room() == 0 and tray.worms > 0 {
@@ -53,6 +54,18 @@ pub fn advise(home: Home, survey: Survey) -> Text {
   }
 
   "Nobody's home, but the last scraps need a few more days."
+}
+
+// A cure is only suggested if some pocket would take it right now.
+fn remedy(home: Home, survey: Survey) -> Text {
+  cures = Cure.all.filter(
+    cure => home.has_to_hand(cure) and survey.climates.any(climate => climate.needs(cure))
+  )
+  match cures {
+    [] => "Give it time to recover."
+    [only] => "Pick one that's {only.trouble.name}, and tuck in {only.kind.name}."
+    else => "Pick one, and tuck in paper if it's airless, or eggshell if sour."
+  }
 }
 
 // The first day that begins with all of the bottom tray's cocoons hatched.

@@ -1,5 +1,7 @@
+import ./dinner { Dinner }
 import ./helpers { pass_ticks, serve_handfuls }
 import ./home as homes
+import ./kinds { Kind }
 import ./menu
 
 fn advice_for(bin: Bin) -> Text { advise(Home(bin), bin.survey()) }
@@ -97,4 +99,55 @@ test "however the pail is emptied, the advice never says to serve from it then" 
   }
 
   expect times_empty > 0
+}
+
+const shunned = "Worms shun a bad pocket, so its food is rotting uneaten."
+
+test "the advice about a bad pocket names just the cures that it would take" {
+  (dinner, middle, expected) = each(
+    (menu.dinners[8], 2, "Pick one that's airless, and tuck in paper."),
+    (menu.dinners[7], 2, "Pick one that's sour, and tuck in eggshell."),
+    (menu.dinners[6], 2, "Give it time to recover."),
+    (
+      Dinner { name: "Melons", caddy: List.filled(16, Kind.melon) },
+      0,
+      "Pick one, and tuck in paper if it's airless, or eggshell if sour.",
+    ),
+  )
+  var bin = menu.opening()
+  bin.serve(dinner, middle)
+  for _ in 0..2 { pass_day(edit bin) }
+  expect advice_for(bin) == "{shunned} {expected}"
+}
+
+test "in a house, the advice about a bad pocket names just the cures that can be tucked in" {
+  set_time_limit(120s)
+  var heard = Set<Text>()
+  for first in [2, 4, 7] {
+    var kept = homes.start(first)
+    for tick in 0..160 {
+      rest = kept.house?.pail.waiting.map(item => item.kind) else []
+      if tick % 12 == 0 and kept.bin.room() > 0 {
+        serve_handfuls(
+          edit kept,
+          rest.filter(kind => tick % 48 == 0 or kind is not :paper | :eggshell),
+        )
+      }
+
+      said = advise(kept, kept.bin.survey())
+      if tick % 4 == 0 and said.strip_prefix(shunned) is some(remedy) {
+        heard.add(remedy)
+        for cure in Cure.all {
+          var tried = copy kept
+          is_taken = kept.bin.span().spots().any(spot => tried.tuck_in(cure, spot))
+          expect remedy.contains(cure.kind.name) == is_taken
+        }
+      }
+
+      if kept.bin.room() == 0 { kept.harvest() }
+      kept.tick()
+    }
+  }
+
+  expect heard.size == 4
 }

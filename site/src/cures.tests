@@ -62,8 +62,10 @@ test "paper opens a fruit salad's airless pocket, isn't a serving, and outlasts 
   tab.click("Wait a day")
   let_days_pass(1)
   expect air(tab) == "18%" and offers(tab) == ["Tuck in paper"]
+  expect tab.has_text(css(".advice"), "tuck in paper")
 
   tab.click("Tuck in paper")
+  expect not tab.has_text(css(".advice"), "tuck")
   expect air(tab) == "81%" and offers(tab) == [] and tab.is_focused(css(".inspector"))
   for _ in 0..2 {
     let_days_pass(1)
@@ -90,6 +92,7 @@ test "a pocket that's only hot offers nothing" {
   tab = open_home(two_days_after(breakfast, 2))
   pick_pocket(tab, 3)
   expect tab.texts(css(".inspector dd"))[0] == "31 °C" and offers(tab) == []
+  expect tab.has_text(css(".advice"), "Give it time to recover.")
 }
 
 test "a pocket that's sour and airless offers both, each for as long as its trouble lasts" {
@@ -153,6 +156,8 @@ test "with no paper in the pail, the button is off and says why" {
   pick_pocket(tab, 3)
   expect air(tab) == "18%" and tab.is_disabled("Tuck in paper")
   expect tab.texts(css(".cure")) == ["Tuck in paper The pail has no paper."]
+  expect tab.texts(css(".advice"))
+    == ["Worms shun a bad pocket, so its food is rotting uneaten. Give it time to recover."]
 }
 
 test "the picture follows a cure at once" {
