@@ -31,6 +31,27 @@ pub live overflow_news = match @home.next_overflow() {
   lost => "The next dinner would throw out {words.handfuls(lost.map(item => item.kind))}."
 }
 
+live warning: Text? =
+  if @home.is_last_chance() { "The pail is about to overflow. {@overflow_news}" } else { none }
+
+var warning_shown: Text? = none
+
+// Only a toast with a button can be taken down early, which is done by stopping its caller.
+action warn_of_overflow() {
+  restart if running
+
+  @warning_shown = @warning
+  text = copy (@warning else return)
+  if await toasts.show_with_button(text, "See the pail", kind: :warning) { Window.scroll_to("pail") }
+}
+
+// Any move may put the warning out of date, in this tab or another.
+task take_down_old_warning {
+  run while warn_of_overflow.running and @warning_shown != @warning
+
+  warn_of_overflow.stop()
+}
+
 // These have a slot of their own, so that they outlast a new bin, or one that can't be read.
 live saved_bests = storage.slot("worm-bests", Bests())
 
@@ -136,7 +157,7 @@ task pass_time {
     // The next tick is a morning's, so asking for time again goes on.
     if @home.is_last_chance() {
       pause()
-      toasts.show("The pail is about to overflow. {@overflow_news}", kind: :warning, duration: 10s)
+      warn_of_overflow()
     }
   }
 }

@@ -17,7 +17,7 @@ pub view Household(house: House) {
     bucket.draw_pail(pen, @kinds, @doomed)
   }
 
-  <div class="household">
+  <div id="pail" class="household">
     <figure class="pail">
       <canvas
         key={(@kinds, @doomed)}

@@ -1,3 +1,4 @@
+import json
 import test_tabs { BrowserTab, css, role }
 import ./helpers { add_handfuls, let_days_pass, open_home, pass_ticks, repaint, serve_handfuls }
 
@@ -37,6 +38,72 @@ test "time stops on the night before an overflow, and goes on when it's asked ag
     expect tab.texts(css(".handfuls"))[0] == "8 of 8" and tab.is_visible("Serve 400 g")
     tab.reload()
   }
+}
+
+// Lets time run into the game's next stop before an overflow.
+fn open_at_stop(take kept: home.Home) -> BrowserTab {
+  var next = copy kept
+  while not next.is_last_chance() {
+    kept = copy next
+    next.tick()
+  }
+
+  tab = open_home(kept)
+  tab.click("Wait a week")
+  repaint()
+  expect tab.has_text(css(".toast"), "about to overflow")
+  tab
+}
+
+test "the notice stays while the caddy is filled, and comes down as it's served" {
+  set_time_limit(120s)
+  tab = open_at_stop(home.start(0))
+  add_handfuls(tab, 9, :peelings)
+  expect tab.has_text(css(".toast"), "throw out 4 peelings")
+  tab.click("Serve 450 g")
+  expect today(tab) == "7 Mar night" and not tab.has_text(css("body"), "4 peelings")
+  expect tab.count(css(".toast")) == 0
+}
+
+test "the notice comes down when time goes on, the bin is replaced or another tab serves" {
+  set_time_limit(120s)
+  tab = open_at_stop(home.start(0))
+  match each("time", "a new bin", "another tab") {
+    "time" => tab.click("Wait a day")
+    "a new bin" => helpers.keep_house(tab, "Sunday roast")
+    else => {
+      var elsewhere = home.start(0)
+      pass_ticks(edit elsewhere, 23)
+      serve_handfuls(edit elsewhere, [:bread])
+      tab.store(:local, "worm-bin", json.encode(elsewhere))
+    }
+  }
+
+  repaint()
+  expect tab.count(css(".toast")) == 0
+}
+
+test "the notice comes down when a cure from the pail changes what would go" {
+  set_time_limit(120s)
+  var kept = home.start(2)
+  for _ in 0..4 { kept.pick(:melon) }
+  kept.serve_caddy(0)
+  tab = open_at_stop(kept)
+  tab.press_in(css("#life"), "up")
+  expect tab.has_text(css(".toast"), "throw out 1 peelings and 1 paper.")
+  tab.click("Tuck in paper")
+  expect tab.texts(css(".overflow")) == ["The next dinner would throw out 1 peelings."]
+  expect tab.count(css(".toast")) == 0
+}
+
+test "on a phone, the notice's button brings the pail into view" {
+  set_time_limit(120s)
+  tab = open_at_stop(home.start(0))
+  tab.resize(360, 700)
+  expect tab.bounding_box(css(".pail")).y > 700.0
+  tab.click("See the pail")
+  repaint()
+  expect -1.0 <= tab.bounding_box(css(".pail")).y < 500.0
 }
 
 test "a pail that's filled exactly doesn't stop time, and the next stop names each kind" {
