@@ -39,6 +39,56 @@
   font-size: 13px;
 }
 
+/* Between a phone and a wide screen, the columns share what room there is, and don't scroll. */
+@media (48rem < width < 1300px) {
+  .books :global(table) {
+    min-width: 0;
+  }
+
+  .books :global(:is(th, td)) {
+    padding-inline: 4px;
+    font-size: clamp(12px, 1.5vw, 14px);
+  }
+
+  .books :global(th:not(:first-child)) {
+    width: 8%;
+  }
+
+  .books :global(th button) {
+    gap: 1px;
+    margin-inline: 0;
+    padding-inline: 0;
+  }
+
+  .books :global(th:not([aria-sort$="ending"]) svg) {
+    display: none;
+  }
+
+  .books :global(th.numeric *) {
+    line-height: 1.1;
+    text-align: end;
+    white-space: normal;
+  }
+
+  /* These have the longest words: "Compost", "Served" and a house's "Thrown out". */
+  .books :global(th:nth-last-child(3)) {
+    width: 10.5%;
+  }
+
+  .books :global(th:is(:nth-last-child(7), :nth-last-child(8))) {
+    width: 9%;
+  }
+
+  /* This is the bar's column, which gets the pail's room in free play. */
+  .books :global(:is(th, td):nth-last-child(6)) {
+    padding-inline-start: 14px;
+  }
+
+  .books:not(.has-pail) :global(th:nth-last-child(6)) {
+    width: 20%;
+  }
+}
+
 /* On a phone a dinner takes three lines: its name, where its scraps are, and what they've become.
    This is the width at which the table's rows turn into cards. */
 @media (width <= 48rem) {

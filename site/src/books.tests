@@ -138,3 +138,37 @@ test "on a phone a dinner takes three lines, and no figure runs into the next" {
     }
   }
 }
+
+test "on a tablet or a small laptop, every heading and figure shows without scrolling sideways" {
+  set_time_limit(120s)
+  var kept = if each(true, false) { helpers.house_nearly_won(0) } else { homes.start(none) }
+  if kept.house is none {
+    kept.serve(dinner.Dinner { name: "W".repeat(40), caddy: List.filled(30, Kind.peelings) }, 2)
+  }
+
+  tab = open_home(kept)
+  for width in [769, 900, 1120, 1299, 1300] {
+    tab.resize(width, 800)
+    expect not tab.overflows_horizontally(css("html"))
+      and not tab.overflows_horizontally(css(".books .data-table"))
+    for number in 1..=tab.count(css(".books th")) {
+      heading = ".books th:nth-child({number})"
+      label = if tab.count(css("{heading} button")) == 0 {
+        heading
+      } else {
+        "{heading} button > span:first-child"
+      }
+
+      expect not tab.overflows_horizontally(css(label))
+    }
+
+    panel = tab.bounding_box(css(".books"))
+    cells = tab.bounding_boxes(css(".books td:has(.grams)"))
+    shown = tab.bounding_boxes(css(".books .grams"))
+    expect shown.size >= 42 and shown.size == cells.size
+    for index, box in shown {
+      expect box.x >= cells[index].x and box.x + box.width <= cells[index].x + cells[index].width
+      expect box.x + box.width < panel.x + panel.width
+    }
+  }
+}
