@@ -108,3 +108,13 @@ test "a win that came while the storage was full is saved once there's room" {
   tab.reload()
   expect read_bests(tab)[0] == first_win
 }
+
+test "a win is entered under the dinner that its house started with, and no other" {
+  set_time_limit(120s)
+  tab = open_home(house_nearly_won(3))
+  win(tab)
+  tab.reload()
+  tab.click("Start a new bin")
+  expect tab.texts(css(".first:has(.best:not(.none)) b")) == ["Stir-fry"]
+  expect tab.count(css(".best.none")) == 8
+}
