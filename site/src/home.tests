@@ -1,3 +1,5 @@
+import codec
+import sha256
 import ./bin { Layer, Refusal }
 import ./helpers { pass_ticks, serve_handfuls }
 import ./noise
@@ -266,4 +268,11 @@ test "a save is refused if a handful is missing, in two places or under the wron
     honest.replace(`"caddy":[]`, `"caddy":["bread"]`),
   )
   expect json.try_decode<Home>(honest) == home and json.try_decode<Home>(forged) is none
+}
+
+// The digest was taken before there were cures. It covers the whole save.
+test "a house with nothing tucked in gives the same bin, pail and jars as it always has" {
+  var home = helpers.house_nearly_won(8)
+  home.harvest()
+  expect codec.hex(sha256.sha256(json.encode(home))[..8]) == "2759d29d3ebff6cb"
 }
