@@ -408,7 +408,7 @@ fn Bin.lay(edit self, parent: Size, spot: Spot) {
   @next_id += 1
 }
 
-// The colony's bodies are one pool, which gives up its oldest meals first.
+// The colony's bodies are one pool, which gives up its oldest scraps first.
 fn take_from_worms(edit scraps: List<Scrap>, mass: Mass, exit: Exit) {
   require mass <= scraps.sum(scrap => scrap.worm)
   claim served_in(scraps) == old served_in(scraps)
