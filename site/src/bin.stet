@@ -216,6 +216,9 @@ pub fn Bin.serve(edit self, dinner: Dinner, middle: Column) {
 }
 
 pub fn Bin.needs(self, cure: Cure, spot: Spot) -> Bool {
+  // Any pocket that's in the bin counts, however deep.
+  claim result == (@floor <= spot.layer < @layers.size and @survey().climate(spot).needs(cure))
+
   @span().has(spot) and @survey().climate(spot).needs(cure)
 }
 
