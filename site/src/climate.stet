@@ -25,8 +25,8 @@ pub table Trouble | prevention: Str {
 
 // What can be tucked into a pocket that has a trouble. Only time helps one that's hot.
 pub table Cure | kind: Kind | trouble: Trouble {
-  paper    | :paper    | :airless
-  eggshell | :eggshell | :sour
+  paper        | :paper     | :airless
+  eggshell     | :eggshell  | :sour
 }
 
 pub fn Climate.has(self, trouble: Trouble) -> Bool {

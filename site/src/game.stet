@@ -31,8 +31,11 @@ pub live overflow_news = match @home.next_overflow() {
   lost => "The next dinner would throw out {words.handfuls(lost.map(item => item.kind))}."
 }
 
-live warning: Text? =
-  if @home.is_last_chance() { "The pail is about to overflow. {@overflow_news}" } else { none }
+live warning: Text? = if @home.is_last_chance() {
+  "The pail is about to overflow. {@overflow_news}"
+} else {
+  none
+}
 
 var warning_shown: Text? = none
 
@@ -42,7 +45,9 @@ action warn_of_overflow() {
 
   @warning_shown = @warning
   text = copy (@warning else return)
-  if await toasts.show_with_button(text, "See the pail", kind: :warning) { Window.scroll_to("pail") }
+  if await toasts.show_with_button(text, "See the pail", kind: :warning) {
+    Window.scroll_to("pail")
+  }
 }
 
 // Any move may put the warning out of date, in this tab or another.

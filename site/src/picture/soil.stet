@@ -36,7 +36,9 @@ fn draw_ground(pen: Pen, band: Band, survey: Survey, layer: Layer) {
 }
 
 // Seeds depend only on what a thing is and where, so it stays put from one drawing to the next.
-pub fn seed_of(spot: Spot, scrap: Int) -> Int { (spot.layer * columns + spot.column) * 4099 + scrap }
+pub fn seed_of(spot: Spot, scrap: Int) -> Int {
+  (spot.layer * columns + spot.column) * 4099 + scrap
+}
 
 pub fn scatter(strata: Strata, spot: Spot, seed: Int, index: Int) -> Point {
   strata.point(
