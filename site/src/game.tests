@@ -105,6 +105,29 @@ test "whatever the move, a tab that's behind catches up and says so, and can the
   expect tab.texts(css(".tag"))[0] == "2 Mar Sunday roast"
 }
 
+// A browser has no lock on its storage. A window that's waiting may read the bin just before
+// another serves, and save its next tick just after.
+test "a dinner that a waiting window saves over is back in its caddy, and its window says so" {
+  set_time_limit(120s)
+  var ticked = menu.opening()
+  ticked.tick()
+  (first, second) = (open_bin(), open_bin())
+  second.type("Label it as", "Birthday supper")
+  second.click("Serve 600 g")
+  first.store(:local, "worm-bin", helpers.as_saved(ticked))
+  let_days_pass(1)
+  expect second.value("Label it as") == "Birthday supper" and second.is_visible("Serve 600 g")
+  expect second.has_text(css(".toast"), "caught up instead")
+  for tab in [first, second] {
+    expect tab.count(css(".tag")) == 6 and tab.texts(css(".today")) == ["2 Mar afternoon"]
+  }
+
+  second.reload()
+  expect second.count(css(".tag")) == 6 and second.value("From the menu") == "0"
+  helpers.serve(second)
+  expect first.texts(css(".tag"))[0] == "2 Mar Birthday supper"
+}
+
 test "play goes on while the storage is full, and is saved once there's room" {
   set_time_limit(120s)
   tab = open_bin()
