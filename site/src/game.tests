@@ -1,5 +1,6 @@
-import test_tabs { css }
-import ./helpers { let_days_pass, open_bin, repaint }
+import json
+import test_tabs { BrowserTab, css }
+import ./helpers { let_days_pass, open_bin, open_home, pass_ticks, repaint }
 
 with test_tabs
 
@@ -126,6 +127,96 @@ test "a dinner that a waiting window saves over is back in its caddy, and its wi
   expect second.count(css(".tag")) == 6 and second.value("From the menu") == "0"
   helpers.serve(second)
   expect first.texts(css(".tag"))[0] == "2 Mar Birthday supper"
+}
+
+type Move = serving | cure | harvest
+type Rival = tick | serving | harvest
+type Few = Int where 0 <= it <= 3
+
+// On 5 Mar, with an airless pocket at the top left. A house has greens in its caddy.
+fn ready_for_any_move(is_house: Bool) -> Home {
+  var kept = homes.start(if is_house { 2 } else { none })
+  melons = Dinner { name: "Melons", caddy: List.filled(4, Kind.melon) }
+  if is_house {
+    for kind in melons.caddy { kept.pick(kind) }
+    kept.serve_caddy(0)
+  } else {
+    kept.serve(melons, 0)
+  }
+
+  pass_ticks(edit kept, 12)
+  kept.pick(:greens)
+  kept
+}
+
+fn play(tab: BrowserTab, move: Move) {
+  match move {
+    :serving => {
+      tab.click(css(".kitchen .primary"))
+      tab.click("Pause")
+    }
+    :cure => tab.click("Tuck in paper")
+    :harvest => {
+      tab.click(css(".tray button"))
+      tab.click("Harvest anyway")
+      tab.click("Put it on the shelf")
+      repaint()
+    }
+  }
+}
+
+// Another window's move, which is never the very one that `play` makes.
+fn play_elsewhere(edit kept: Home, rival: Rival) {
+  kept.tick()
+  if rival == :harvest and kept.bin.can_harvest() { kept.harvest() }
+  if rival != :serving or kept.bin.refusal(1) is not none { return }
+  if kept.house is none {
+    kept.serve(menu.dinners[0], 2)
+  } else {
+    kept.put_back(:greens)
+    helpers.serve_handfuls(edit kept, [:peelings])
+  }
+}
+
+// The other window had seen all but the last `missed` of this one's moves when it made its own.
+test "a window tells of just those moves that another has saved over" (
+  first: Move,
+  is_reversed: Bool,
+  missed: Few,
+  rival: Rival,
+  is_house: Bool,
+  is_heard: Bool,
+) {
+  set_time_limit(120s)
+  rest = Move.all.filter(move => move != first)
+  moves = [first] + if is_reversed { rest.reversed() } else { rest }
+  (seen, lost) = (moves[..3 - missed], moves[3 - missed..])
+  tab = open_home(ready_for_any_move(is_house))
+  tab.press_in(css("#life"), "up")
+  if not is_house { tab.type("Label it as", "Birthday supper") }
+  for move in seen { play(tab, move) }
+  var theirs = json.decode<Home>(tab.stored(:local, "worm-bin") else panic("nothing was saved"))
+  for move in lost { play(tab, move) }
+  play_elsewhere(edit theirs, rival)
+  tab.store(:local, "worm-bin", json.encode(theirs), is_heard: is_heard)
+  if not is_heard { tab.click("Wait a day") }
+  let_days_pass(1)
+
+  news = tab.texts(css(".toast"))
+  expect news.size == if is_heard and lost.is_empty() { 0 } else { 1 }
+  expect news.all(text => text.contains("caught up instead"))
+  for move in moves {
+    expect news.any(text => text.contains(move.name)) == lost.has(move)
+  }
+
+  expect tab.stored(:local, "worm-bin") == json.encode(theirs)
+  expect tab.count(css(".tag")) == theirs.bin.layers.size - theirs.bin.floor
+  if not is_house {
+    expect tab.value("Label it as")
+      == if lost.has(:serving) { "Birthday supper" } else { "Potato soup" }
+  } else if lost.has(:serving) and rival != :serving {
+    expect tab.is_enabled("Serve 50 g")
+  }
 }
 
 test "play goes on while the storage is full, and is saved once there's room" {
