@@ -9,13 +9,14 @@ import ./harvest as harvests { Harvest }
 import ./home as homes { Home }
 import ./kinds { Kind }
 import ./menu { Recipe }
+import ./receipt { Receipt }
 import ./score { Bests }
 import ./words
 
 const tick_length = 300ms
 
 // Every tab shows the one saved bin. If another tab plays on, this one stops and follows it.
-live saved = storage.slot<Home?>("worm-bin", none, on.outside_change: pause())
+live saved = storage.slot<Home?>("worm-bin", none, on.outside_change: follow_other_tab())
 
 pub live home = @saved.value else homes.start(none)
 pub live house = @home.house
@@ -76,9 +77,33 @@ pub fn wait_days(days: Int) { @ticks_to_wait += days * ticks_per_day }
 
 pub fn pause() { @ticks_to_wait = 0 }
 
+// A browser has no lock on its storage, so another tab may save over a move that it hasn't heard of
+// yet. These are for the servings, cures and harvests that this tab has made in this bin.
+var receipts: List<Receipt> = []
+
+var lost_moves: List<Receipt> = []
+
+// The kitchen watches this, to take a lost dinner back.
+pub live servings_lost = @lost_moves.count(made => made.deed == :serving)
+
+const caught_up = "The bin changed in another tab, so this one has caught up instead."
+
+fn follow_other_tab() {
+  pause()
+  missing = @receipts.filter(made => not made.is_in(@bin))
+  @receipts.retain(made => made.is_in(@bin))
+
+  // Whoever starts a new bin has agreed to lose the old one.
+  if missing.is_empty() or @home == homes.start(@house?.first) { return }
+  @lost_moves.extend(missing)
+  news = "{caught_up} That undid {receipt.counted(missing)} that you made here."
+  toasts.show(news, kind: :warning, duration: 0s)
+}
+
 // With no `first` dinner, the new bin is free play.
 pub fn start_over(first: Recipe?) {
   pause()
+  @receipts = []
   keep_score()
   @saved.set(homes.start(first))
 }
@@ -86,7 +111,8 @@ pub fn start_over(first: Recipe?) {
 // Saves the game that a move has led to. A tab that was frozen may have missed another's moves, and
 // then it catches up instead, and returns false.
 fn move_to(next: Home) -> Bool {
-  known = copy @saved.value
+  (known, losses) = (copy @saved.value, @lost_moves.size)
+  made = receipt.between(@bin, next.bin)
   is_saved = @saved.change(newest => {
     if newest != known { return false }
     newest = next
@@ -96,7 +122,11 @@ fn move_to(next: Home) -> Bool {
   keep_score()
   if not is_saved {
     pause()
-    toasts.show("The bin changed in another tab, so this one has caught up instead.")
+
+    // If catching up undid an earlier move too, that notice has said it all.
+    if @lost_moves.size == losses { toasts.show(caught_up) }
+  } else if made is some(kept) {
+    @receipts.push(kept)
   }
 
   is_saved

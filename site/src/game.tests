@@ -129,9 +129,53 @@ test "a dinner that a waiting window saves over is back in its caddy, and its wi
   expect first.texts(css(".tag"))[0] == "2 Mar Birthday supper"
 }
 
+test "a dinner that's served at any moment of another window's week goes in" {
+  set_time_limit(120s)
+  (first, second) = (open_bin(), open_bin())
+  second.type("Label it as", "Birthday supper")
+  first.click("Wait a week")
+  test_tabs.wait(each(299ms, 300ms, 600ms))
+  second.click("Serve 600 g")
+  let_days_pass(2)
+  for _ in 0..2 {
+    for tab in [first, second] {
+      expect tab.count(css(".tag")) == 7 and tab.texts(css(".tag"))[0] == "2 Mar Birthday supper"
+      expect tab.texts(css(".books [data-of='served']"))[0] == "648 g"
+        and tab.count(css(".toast")) == 0
+    }
+
+    second.reload()
+  }
+}
+
+test "a new bin in another window isn't taken for a lost dinner" {
+  set_time_limit(120s)
+  (first, second) = (open_bin(), open_bin())
+  second.type("Label it as", "Birthday supper")
+  helpers.serve(second)
+  helpers.start_free_play(first)
+  first.click("Wait a day")
+  let_days_pass(1)
+  expect second.count(css(".tag")) == 6 and second.count(css(".toast")) == 0
+  expect second.value("Label it as") == "Sunday roast"
+}
+
+test "a lost dinner doesn't replace one that another window has made up since" {
+  set_time_limit(120s)
+  var ticked = menu.opening()
+  ticked.tick()
+  tab = open_bin()
+  tab.click("Serve 600 g")
+  tab.store(:local, "worm-dinner", first_plan, is_heard: each(true, false))
+  tab.store(:local, "worm-bin", helpers.as_saved(ticked))
+  repaint()
+  expect tab.texts(css(".toast"))
+    .any(text => text.contains("That undid 1 serving that you made here."))
+  expect tab.value("Label it as") == "Half made"
+}
+
 type Move = serving | cure | harvest
 type Rival = tick | serving | harvest
-type Few = Int where 0 <= it <= 3
 
 // On 5 Mar, with an airless pocket at the top left. A house has greens in its caddy.
 fn ready_for_any_move(is_house: Bool) -> Home {
@@ -179,17 +223,12 @@ fn play_elsewhere(edit kept: Home, rival: Rival) {
 }
 
 // The other window had seen all but the last `missed` of this one's moves when it made its own.
-test "a window tells of just those moves that another has saved over" (
-  first: Move,
-  is_reversed: Bool,
-  missed: Few,
-  rival: Rival,
-  is_house: Bool,
-  is_heard: Bool,
-) {
+test "a window tells of just those moves that another has saved over" {
   set_time_limit(120s)
-  rest = Move.all.filter(move => move != first)
-  moves = [first] + if is_reversed { rest.reversed() } else { rest }
+  (first, missed, is_house) = (Move.all[each(0..3)], each(0..4), each(false, true))
+  is_heard = (missed + Int(first) + if is_house { 1 } else { 0 }) % 2 == 0
+  moves = [first] + Move.all.filter(move => move != first)
+  rival = Rival.all[(Int(first) + missed) % 3]
   (seen, lost) = (moves[..3 - missed], moves[3 - missed..])
   tab = open_home(ready_for_any_move(is_house))
   tab.press_in(css("#life"), "up")

@@ -72,6 +72,13 @@ pub fn keep_house(tab: BrowserTab, first: Str) {
   tab.click("Start over")
 }
 
+pub fn start_free_play(tab: BrowserTab) {
+  tab.click("Start a new bin")
+  tab.click("Free play")
+  repaint()
+  tab.click("Start over")
+}
+
 pub fn add_handfuls(tab: BrowserTab, count: Int, kind: Kind) {
   for _ in 0..count { tab.click("More {kind.name}") }
 }

@@ -11,7 +11,11 @@ import ./menu
 // `recipe` is the dinner on the menu that the caddy was last filled from.
 data Plan is Json { recipe: Size, draft: Dinner, middle: Column }
 
-live saved = storage.slot("worm-dinner", Plan { recipe: 0, draft: menu.dinners[0], middle: 2 })
+live saved = storage.slot(
+  "worm-dinner",
+  Plan { recipe: 0, draft: menu.dinners[0], middle: 2 },
+  on.outside_change: @before_serving = none,
+)
 
 pub live recipe = @saved.value.recipe
 pub live middle = @saved.value.middle
@@ -74,5 +78,17 @@ pub fn serve() {
   if not game.serve(dinner, @middle) { return }
   @last_served = dinner
   @servings += 1
+  @before_serving = @saved.value
   if game.house is none { choose_recipe(@recipe + 1) }
+}
+
+// The plan as this tab last served it, until another tab changes the plan.
+var before_serving: Plan? = none
+
+// A house's caddy isn't in the plan, and comes back with the bin.
+task take_back_lost_dinner {
+  restart on game.servings_lost
+
+  @saved.read_again()
+  if @before_serving.take() is some(plan) { @saved.set(plan) }
 }

@@ -1,0 +1,82 @@
+import ./dinner { Dinner }
+import ./grid { Column }
+import ./helpers { pass_ticks }
+import ./home as homes { Home }
+import ./kinds { Kind }
+import ./menu { Recipe }
+
+type Step = wait | serve(Recipe, Column) | cure(Column) | harvest
+
+const melons = Dinner { name: "Melons", caddy: List.filled(16, Kind.melon) }
+
+// The top layer has several airless pockets.
+fn smothered() -> Home {
+  var kept = homes.start(none)
+  kept.serve(melons, 1)
+  pass_ticks(edit kept, 8)
+  kept
+}
+
+// Returns what the step was, if it could be taken and wasn't a wait.
+fn play(edit kept: Home, step: Step) -> Deed? {
+  match step {
+    :wait => pass_ticks(edit kept, 6)
+    :serve(recipe, middle) if kept.bin.refusal(1) is none => {
+      kept.serve(menu.dinners[recipe], middle)
+      return :serving
+    }
+    :cure(column) => if kept.tuck_in(:paper, Spot { layer: 6, column }) { return :cure }
+    :harvest if kept.bin.can_harvest() => {
+      kept.harvest()
+      return :harvest
+    }
+    else => {}
+  }
+
+  none
+}
+
+test "a move is found in every bin that comes after it, and in none before" (steps: [Step]) {
+  set_time_limit(120s)
+  var kept = smothered(), receipts = List<Receipt>()
+  for step in steps {
+    before = copy kept.bin
+    deed = play(edit kept, step)
+    made = between(before, kept.bin)
+    expect made?.deed == deed
+    if made is some(receipt) {
+      expect not receipt.is_in(before)
+      receipts.push(receipt)
+    }
+
+    expect receipts.all(receipt => receipt.is_in(kept.bin))
+  }
+}
+
+test "a move isn't mistaken for another that's like it" {
+  steps: List<Step> = [:serve(0, 2), :serve(0, 6), :serve(1, 2), :cure(0), :cure(1), :harvest]
+  start = smothered()
+  for ours in steps {
+    var here = copy start
+    _ = play(edit here, ours)
+    made = between(start.bin, here.bin) else panic("the move was refused")
+    for theirs in steps {
+      var elsewhere = copy start
+      _ = play(edit elsewhere, theirs)
+      expect made.is_in(elsewhere.bin) == (theirs == ours)
+    }
+  }
+}
+
+test "the same scraps under another name are another dinner" {
+  var here = smothered(), elsewhere = smothered()
+  here.serve(Dinner { ..menu.dinners[0], name: "Birthday supper" }, 2)
+  elsewhere.serve(menu.dinners[0], 2)
+  expect between(smothered().bin, here.bin)?.is_in(elsewhere.bin) == false
+}
+
+test "receipts are counted by their kind" {
+  deeds: List<Deed> = [:cure, :serving, :cure]
+  expect counted(deeds.map(deed => Receipt { deed, entries: [], jars: [] }))
+    == "1 serving and 2 cures"
+}
