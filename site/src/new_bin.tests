@@ -109,6 +109,22 @@ test "a win that came while the storage was full is saved once there's room" {
   expect read_bests(tab)[0] == first_win
 }
 
+test "a win that came while the storage was full is saved by a move in a new bin of either game" {
+  set_time_limit(120s)
+  tab = open_home(house_nearly_won(0))
+  tab.set_storage_full(true)
+  win(tab)
+  tab.press("escape")
+  expect read_bests(tab)[0] == first_win
+  if each(true, false) { helpers.start_free_play(tab) } else { keep_house(tab, "Lemon tart") }
+  tab.set_storage_full(false)
+  tab.click("Wait a day")
+  let_days_pass(1)
+  tab.reload()
+  expect tab.texts(css(".today")) == ["3 Mar morning"]
+  expect read_bests(tab) == [Text(first_win)] + List.filled(8, Text("No win yet"))
+}
+
 test "a win is entered under the dinner that its house started with, and no other" {
   set_time_limit(120s)
   tab = open_home(house_nearly_won(3))
