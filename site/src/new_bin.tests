@@ -2,6 +2,7 @@ import json
 import test_tabs { BrowserTab, css }
 import ./helpers { house_nearly_won, keep_house, let_days_pass, open_bin, open_home, repaint }
 import ./score { Bests, Score }
+import ./home
 
 with test_tabs
 
@@ -123,6 +124,43 @@ test "a win that came while the storage was full is saved by a move in a new bin
   tab.reload()
   expect tab.texts(css(".today")) == ["3 Mar morning"]
   expect read_bests(tab) == [Text(first_win)] + List.filled(8, Text("No win yet"))
+}
+
+test "every best that has been shown is saved by the next move that is, whatever came between" {
+  set_time_limit(120s)
+  meanwhile = each("nothing", "free play", "a new house", "another tab's bests")
+  move = each("a day", "a handful", "a new bin", "another tab's move")
+  tab = open_home(house_nearly_won(0))
+  tab.set_storage_full(true)
+  win(tab)
+  tab.press("escape")
+  expect read_bests(tab)[0] == first_win
+  if meanwhile == "free play" { helpers.start_free_play(tab) }
+  if meanwhile == "a new house" { keep_house(tab, "Lemon tart") }
+  tab.set_storage_full(false)
+
+  var expected = [Text(first_win)] + List.filled(8, Text("No win yet"))
+  if meanwhile == "another tab's bests" {
+    var theirs = Bests()
+    for first in 0..2 {
+      theirs.enter(first, Score { stars_missed: 4, thrown_out: 0, days: 60 })
+    }
+
+    tab.store(:local, "worm-bests", json.encode(theirs))
+    expected[1] = "Best: 4 stars missed, 0 g thrown out, 60 days"
+  }
+
+  expect read_bests(tab) == expected
+  match move {
+    "a day" => tab.click("Wait a day")
+    "a handful" => tab.click("More citrus")
+    "a new bin" => keep_house(tab, "Pizza night")
+    else => tab.store(:local, "worm-bin", json.encode(home.start(5)))
+  }
+
+  test_tabs.wait(400ms)
+  tab.reload()
+  expect read_bests(tab) == expected
 }
 
 test "a win is entered under the dinner that its house started with, and no other" {
