@@ -1,4 +1,5 @@
 // The state of play, and the passing of time.
+import json
 import storage
 import widgets/toasts
 import ./bin as bins { ticks_per_day }
@@ -61,13 +62,25 @@ task take_down_old_warning {
 // These have a slot of their own, so that they outlast a new bin, or one that can't be read.
 live saved_bests = storage.slot("worm-bests", Bests())
 
-pub live bests = @saved_bests.value
+// The best of the wins that this tab has seen, which the storage may not have yet.
+var wins = Bests()
 
-// This is called at every move after a win, in case the storage was full at first.
-fn keep_score() {
-  (first, score) = (@house?.first else return, copy (@win else return))
-  @saved_bests.change(all => all.enter(first, score))
+pub live bests = @saved_bests.value.merged(@wins)
+
+// This comes before a move is saved, so that a best has first call on any room, and after it, since
+// the move may have won or made room.
+pub fn keep_score() {
+  if @house is some(kept) and kept.win is some(score) { @wins.enter(kept.first, score) }
+  if @wins.by_first.is_empty() { return }
+
+  // After a failed save, a slot's `change` neither takes in what another tab has saved nor saves
+  // over it.
+  stored = json.try_decode<Bests>(Storage.get(:local, "worm-bests") else "") else Bests()
+  @saved_bests.set(stored.merged(@bests))
 }
+
+// A move that another tab saves counts too.
+live other_tabs = storage.watch("worm-", on.outside_change: keep_score())
 
 var ticks_to_wait = 0
 pub live is_waiting = @ticks_to_wait > 0
@@ -106,11 +119,13 @@ pub fn start_over(first: Recipe?) {
   @receipts = []
   keep_score()
   @saved.set(homes.start(first))
+  keep_score()
 }
 
 // Saves the game that a move has led to. A tab that was frozen may have missed another's moves, and
 // then it catches up instead, and returns false.
 fn move_to(next: Home) -> Bool {
+  keep_score()
   (known, losses) = (copy @saved.value, @lost_moves.size)
   made = receipt.between(@bin, next.bin)
   is_saved = @saved.change(newest => {

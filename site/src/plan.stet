@@ -17,6 +17,13 @@ live saved = storage.slot(
   on.outside_change: @before_serving = none,
 )
 
+// Making up a dinner is a move too.
+task keep_score {
+  restart on @saved.value
+
+  game.keep_score()
+}
+
 pub live recipe = @saved.value.recipe
 pub live middle = @saved.value.middle
 

@@ -56,6 +56,22 @@ pub fn Bests.enter(edit self, first: Recipe, score: Score) {
   @by_first[first] = score
 }
 
+// The better of the two for each first dinner. In a tie it's this one's.
+pub fn Bests.merged(self, other: Bests) -> Bests {
+  // No best of either is lost, unless to one that's at least as good, and none is made up.
+  claim every first: Recipe {
+    kept = result.by_first.get(first)
+    (ours, theirs) = (@by_first.get(first), other.by_first.get(first))
+    (kept == ours or kept == theirs)
+      and (if ours is some(best) { kept is some(score) and (score == best or score.beats(best)) })
+      and (if theirs is some(best) { kept is some(score) and not best.beats(score) })
+  }
+
+  var all = copy self
+  for first, score in other.by_first { all.enter(first, score) }
+  all
+}
+
 test "stars count first, then what was thrown out, and then days" {
   var bests = Bests()
   for (stars_missed, grams, days, is_best) in [
