@@ -271,6 +271,16 @@ test "play goes on while the storage is full, and is saved once there's room" {
   expect tab.count(css(".tag")) == 9
 }
 
+test "a dinner that can't be saved is told of, even after the storage's notice was dismissed" {
+  set_time_limit(120s)
+  tab = open_bin()
+  tab.set_storage_full(true)
+  helpers.serve(tab)
+  tab.click("Dismiss")
+  tab.click("Serve 350 g")
+  expect tab.count(css(".tag")) == 8 and tab.has_text(css("body"), "couldn't be saved")
+}
+
 test "a bin in play outlasts a save that can't be read, whether or not the tab hears of it" {
   tab = open_bin()
   helpers.serve(tab)
