@@ -281,6 +281,22 @@ test "a dinner that can't be saved is told of, even after the storage's notice w
   expect tab.count(css(".tag")) == 8 and tab.has_text(css("body"), "couldn't be saved")
 }
 
+test "each serving, cure and harvest is either saved or said not to be" {
+  set_time_limit(120s)
+  is_full = each(false, true)
+  tab = open_home(ready_for_any_move(each(false, true)))
+  tab.press_in(css("#life"), "up")
+  tab.set_storage_full(is_full)
+  for move in Move.all.reversed() {
+    before = tab.stored(:local, "worm-bin")
+    play(tab, move)
+    expect (tab.stored(:local, "worm-bin") == before) == is_full
+    expect tab.has_text(css("body"), "couldn't be saved") == is_full
+    if tab.count(css("button", text: "Dismiss")) > 0 { tab.click(css("button", text: "Dismiss")) }
+    expect test_tabs.becomes_true(10s, () => not tab.has_text(css("body"), "couldn't be saved"))
+  }
+}
+
 test "a bin in play outlasts a save that can't be read, whether or not the tab hears of it" {
   tab = open_bin()
   helpers.serve(tab)
