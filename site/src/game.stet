@@ -126,7 +126,7 @@ pub fn start_over(first: Recipe?) {
 // then it catches up instead, and returns false.
 fn move_to(next: Home) -> Bool {
   keep_score()
-  (known, losses) = (copy @saved.value, @lost_moves.size)
+  (known, losses, was_failing) = (copy @saved.value, @lost_moves.size, @saved.has_failed)
   made = receipt.between(@bin, next.bin)
   is_saved = @saved.change(newest => {
     if newest != known { return false }
@@ -142,6 +142,11 @@ fn move_to(next: Home) -> Bool {
     if @lost_moves.size == losses { toasts.show(caught_up) }
   } else if made is some(kept) {
     @receipts.push(kept)
+
+    // The storage's own notice comes only at the first failure, and may have been dismissed.
+    if was_failing and @saved.has_failed {
+      toasts.show("That {kept.deed.name} couldn't be saved.", kind: :warning)
+    }
   }
 
   is_saved
