@@ -35,6 +35,32 @@ test "a double click serves one dinner" {
   expect tab.count(css(".tag")) == 7
 }
 
+test "Enter in the name or on the slider serves nothing, and on Serve it does" {
+  tab = open_bin()
+  tab.type("Label it as", "Birthday supper")
+  tab.press("enter")
+  tab.press_in("Where to heap it", "enter")
+  let_days_pass(1)
+  expect tab.texts(css(".today")) == ["2 Mar morning"]
+    and tab.texts(css(".room-left b")) == ["6 more dinners"]
+  expect tab.value("Label it as") == "Birthday supper"
+
+  tab.press_in("Serve 600 g", "enter")
+  let_days_pass(2)
+  expect tab.texts(css(".tag"))[0] == "2 Mar Birthday supper"
+  expect tab.texts(css(".today")) == ["3 Mar morning"]
+    and tab.texts(css(".room-left b")) == ["5 more dinners"]
+}
+
+test "Enter on a house's slider serves nothing" {
+  tab = open_home(home.start(0))
+  add_handfuls(tab, 3, :peelings)
+  tab.press_in("Where to heap it", "enter")
+  let_days_pass(1)
+  expect tab.texts(css(".today")) == ["2 Mar morning"] and tab.texts(css(".pail b")) == ["12 of 20"]
+  expect tab.is_visible("Serve 150 g")
+}
+
 test "the caddy holds sixteen handfuls, and an empty one can't be served" {
   set_time_limit(120s)
   tab = open_bin()
