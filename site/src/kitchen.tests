@@ -61,6 +61,24 @@ test "Enter on a house's slider serves nothing" {
   expect tab.is_visible("Serve 150 g")
 }
 
+test "of all the kitchen's controls, only Serve serves by the keyboard" {
+  set_time_limit(120s)
+  (is_house, key) = (each(false, true), each("enter", "space"))
+  tab = open_home(home.start(if is_house { 0 } else { none }))
+  add_handfuls(tab, 2, :peelings)
+  tab.focus(if is_house { "Less peelings" } else { "From the menu" })
+  while not tab.is_focused(css(".kitchen .primary")) {
+    expect tab.count(css(".kitchen :focus")) == 1
+    tab.press(key)
+    tab.press("escape")
+    expect tab.count(css(".tag")) == 6 and tab.is_disabled("Pause")
+    tab.press("tab")
+  }
+
+  tab.press(key)
+  expect tab.count(css(".tag")) == 7
+}
+
 test "the caddy holds sixteen handfuls, and an empty one can't be served" {
   set_time_limit(120s)
   tab = open_bin()
