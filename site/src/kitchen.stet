@@ -1,4 +1,4 @@
-// The form in which the player makes up a dinner and serves it.
+// The panel in which the player makes up a dinner and serves it.
 import browser
 import icons { Icon }
 import ./bin { Refusal }
@@ -37,7 +37,7 @@ table explain(refusal: Refusal, is_pail_empty: Bool) -> Str {
 
 fn listed(troubles: [Trouble]) -> Text { words.listed(troubles.map(trouble => "{trouble.name}")) }
 
-// On a phone the bin is above the form, and nobody should miss their dinner going in.
+// On a phone the bin is above the kitchen, and nobody should miss their dinner going in.
 fn submit() {
   plan.serve()
   if Window.matches_media("(width < 720px)") { Window.scroll_to("stage") }
@@ -47,7 +47,8 @@ pub view Kitchen() {
   live title = if game.house is none { "Tonight's dinner" } else { "Keeping house" }
   live unit = if game.house is none { "more dinner" } else { "more serving" }
 
-  <form class="panel kitchen" aria-label={@title} on.submit={submit()}>
+  // In a form, Enter in any field would serve.
+  <section class="panel kitchen" aria-label={@title}>
     <h2>{@title}</h2>
     <p class="room-left">
       "The bin has room for " <b>{game.bin.room().with_noun(@unit, "{@unit}s")}</b> "."
@@ -62,17 +63,17 @@ pub view Kitchen() {
       <input type="range" min="0" max={columns - 1} value={plan.middle} on.input={plan.aim(value)}/>
     </label>
     <Outlook/>
-    <button class="primary" disabled={plan.refusal is not none}>
+    <button class="primary" disabled={plan.refusal is not none} on.click={submit()}>
       <Icon name={icons.utensils}/>
       "Serve {words.grams(plan.draft.mass())}"
     </button>
-  </form>
+  </section>
 }
 
 view FreePlay() {
   <p class="offer">
     <span>"In free play, scraps are endless. Want more to plan?"</span>
-    <button type="button" class="small" on.click={new_bin.open()}>"Keep house"</button>
+    <button class="small" on.click={new_bin.open()}>"Keep house"</button>
   </p>
   <div class="naming">
     <label>
@@ -134,7 +135,6 @@ view Handfuls(kind: Kind) {
     ></canvas>
     <span class="kind"><b>{kind.label}</b> " " <small>{character(kind)}</small></span>
     <button
-      type="button"
       class="icon small ghost"
       aria-label="Less {kind.name}"
       disabled={@count == 0}
@@ -147,7 +147,6 @@ view Handfuls(kind: Kind) {
       if @in_pail is some(in_pail) { <small>" of {in_pail}"</small> }
     </span>
     <button
-      type="button"
       class="icon small ghost"
       aria-label="More {kind.name}"
       disabled={not plan.can_add(kind)}
