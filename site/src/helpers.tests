@@ -17,6 +17,17 @@ pub fn open_bin() -> BrowserTab {
   tab
 }
 
+// The window has this size from the start, since the picture is sized as it's first painted.
+pub fn open_at_width(width: Int, pixel_ratio: F64 = 1.0, has_touch: Bool = false) -> BrowserTab {
+  tab = open_blank_tab()
+  if has_touch { tab.add_touch_screen() }
+  tab.set_reduced_motion(true)
+  tab.resize(width, 700, pixel_ratio: pixel_ratio)
+  tab.visit("/")
+  tab.set_frame_rate(2)
+  tab
+}
+
 // What the page saves for this bin, in free play.
 pub fn as_saved(bin: Bin) -> Text { json.encode(Home(bin)) }
 

@@ -1,6 +1,6 @@
-import test_tabs
+import test_tabs { css }
 import ./grid { Spot }
-import ./helpers { color_in_picture, let_days_pass, open_bin, repaint, serve }
+import ./helpers { color_in_picture, let_days_pass, open_at_width, open_bin, repaint, serve }
 import ./menu
 import ./picture/crawler as crawlers { place_of }
 import ./picture/strata { Point }
@@ -48,4 +48,27 @@ test "a pocket that turns sour is marked, and shows through the acid lens, but n
   tab.click("Heat")
   repaint()
   expect color_in_picture(tab, "#soil", sour).g < 130
+}
+
+test "a narrow window shows the bin down to its legs, and a click on the lowest layer picks it" {
+  set_time_limit(120s)
+  shown = Strata(menu.opening().survey())
+  tab = open_at_width(each(320, 319, 321, 335))
+  repaint()
+  leg = color_in_picture(tab, "#soil", Point { x: 46.0, y: 730.0 })
+  expect (leg.r, leg.g, leg.b) == (0x6f, 0x46, 0x23)
+
+  // Each tag is at the end of the string from its layer.
+  picture = tab.bounding_box(css("#soil"))
+  for tag in tab.bounding_boxes(css(".tag")) {
+    y = tag.y + tag.height / 2.0 - picture.y
+    expect tab.color_at(css("#soil"), tag.x - picture.x - 1.0, y).a > 0
+  }
+
+  lowest = shown.point(Spot { layer: 0, column: 3 })
+  expect color_in_picture(tab, "#soil", lowest).a == 255
+  helpers.point_in_picture(tab, lowest.x, lowest.y)
+  tab.pointer_down()
+  tab.pointer_up()
+  expect tab.is_visible("Layer of 1 Feb, pocket 4 of 8")
 }
