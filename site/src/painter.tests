@@ -1,4 +1,4 @@
-import test_tabs { css }
+import test_tabs { BrowserTab, css }
 import ./grid { Spot }
 import ./helpers { color_in_picture, let_days_pass, open_at_width, open_bin, repaint, serve }
 import ./menu
@@ -71,4 +71,30 @@ test "a narrow window shows the bin down to its legs, and a click on the lowest 
   tab.pointer_down()
   tab.pointer_up()
   expect tab.is_visible("Layer of 1 Feb, pocket 4 of 8")
+}
+
+// A canvas whose pixels have another shape than its box is stretched, and its picture is cut off.
+fn expect_true_proportions(tab: BrowserTab) {
+  repaint()
+  for canvas in [css("#soil"), css("#life")] {
+    box = tab.bounding_box(canvas)
+    width = tab.attribute(canvas, "width")?.to_float() else panic("it has no width")
+    height = tab.attribute(canvas, "height")?.to_float() else panic("it has no height")
+    expect (height - width * 760.0 / 660.0).abs() <= 1.0
+    expect (box.height - box.width * 760.0 / 660.0).abs() <= 1.0 and box.x >= 0.0
+  }
+
+  expect not tab.overflows_horizontally(css("html"))
+}
+
+// A page that's zoomed out has a ratio below 1.
+test "the picture keeps its proportions, whatever size the window has at first or is given later" {
+  set_time_limit(120s)
+  (width, ratio) = each((320, 1.0), (320, 3.0), (420, 0.75), (720, 1.25), (1120, 0.5), (2560, 4.0))
+  tab = open_at_width(width, pixel_ratio: ratio)
+  expect_true_proportions(tab)
+  for later in [320, 321, 390, 719, 720, 1119, 1120, 1920] {
+    tab.resize(later, 700, pixel_ratio: ratio)
+    expect_true_proportions(tab)
+  }
 }
