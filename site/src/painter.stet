@@ -92,9 +92,10 @@ fn Frame.move_worms(edit self, seconds: F64) {
 // Clears a canvas, and gives it the width in pixels that it has on the screen, so that it's sharp.
 fn wipe(pen: Pen, pixels: Int) {
   scale = F64(pixels) / strata.width
-  if pen.canvas.width != pixels {
+  height = (strata.height * scale).round()
+  if pen.canvas.width != pixels or F64(pen.canvas.height) != height {
     pen.canvas.width = pixels
-    pen.canvas.height = (strata.height * scale).round()
+    pen.canvas.height = height
   }
 
   pen.set_transform(scale, 0, 0, scale, 0, 0)
