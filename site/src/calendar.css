@@ -43,7 +43,25 @@
 }
 
 @media (width < 720px) {
+  /* If the font is too wide, these wrap, so that Pause isn't pushed off the edge. */
+  button:not(.icon) {
+    flex-shrink: 1;
+    white-space: normal;
+  }
+
   button:not(.icon) :global(svg) {
     display: none;
+  }
+}
+
+@media (width < 390px) {
+  .calendar {
+    gap: 4px;
+    padding-inline: 8px;
+  }
+
+  button:not(.icon) {
+    padding-inline: 6px;
+    font-size: 14px;
   }
 }
