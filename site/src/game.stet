@@ -94,6 +94,7 @@ pub fn pause() { @ticks_to_wait = 0 }
 // yet. These are for the servings, cures and harvests that this tab has made in this bin.
 var receipts: List<Receipt> = []
 
+// The ones that have been saved over.
 var lost_moves: List<Receipt> = []
 
 // The kitchen watches this, to take a lost dinner back.
