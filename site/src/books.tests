@@ -172,3 +172,13 @@ test "on a tablet or a small laptop, every heading and figure shows without scro
     }
   }
 }
+
+test "a click on a heading sorts by that column, and a second click reverses it" {
+  set_time_limit(120s)
+  tab = helpers.play_past_an_overflow()
+  rising: List<Int> = [0, 0, 100, 348, 398, 398, 398, 398, 448, 648]
+  for expected in [rising, rising.reversed()] {
+    tab.click(css(".books th button", showing: "Served"))
+    expect figures(tab, ".books [data-of='served']") == expected
+  }
+}

@@ -138,3 +138,13 @@ test "a dinner that's served in two goes has two tags, and only the one that's p
   tab.press_in(css("#life"), "up")
   expect tab.is_visible("Layer of 3 Mar, pocket 1 of 8")
 }
+
+test "a house's tag says what its dinner has had served, has in the pail and has had thrown out" {
+  set_time_limit(120s)
+  tab = helpers.play_past_an_overflow()
+  tab.click("7 Mar 2 dinners")
+  expect tab.texts(css(".inspector p")) == [
+    "Sparks show where it has got to. Its 398 g served, with any bedding, is now:",
+    "Of the rest, 100 g is in the pail, and 150 g was thrown out.",
+  ]
+}

@@ -174,6 +174,31 @@ test "a lost dinner doesn't replace one that another window has made up since" {
   expect tab.value("Label it as") == "Half made"
 }
 
+test "one notice tells of a lost cure and a lost dinner, and stays up" {
+  set_time_limit(120s)
+  tab = open_bin()
+  tab.type("From the menu", "Party fruit salad")
+  helpers.serve(tab)
+  tab.click("Wait a day")
+  let_days_pass(1)
+  var theirs = json.decode<Home>(tab.stored(:local, "worm-bin") else panic("nothing was saved"))
+  for _ in 0..3 { tab.press_in(css("#life"), "right") }
+  tab.click("Tuck in paper")
+  tab.type("Label it as", "Birthday supper")
+  tab.click("Serve 600 g")
+  theirs.tick()
+  tab.store(:local, "worm-bin", json.encode(theirs))
+  test_tabs.wait(30s)
+
+  expect tab.count(css(".toast")) == 1
+  expect tab.is_visible(
+    "The bin changed in another tab, so this one has caught up instead. That undid 1 serving and 1 cure that you made here."
+  )
+  expect tab.texts(css(".today")) == ["4 Mar afternoon"] and tab.count(css(".tag")) == 7
+  expect tab.texts(css(".books [data-of='served']"))[0] == "448 g"
+  expect tab.value("Label it as") == "Birthday supper"
+}
+
 type Move = serving | cure | harvest
 type Rival = tick | serving | harvest
 
@@ -279,6 +304,18 @@ test "a dinner that can't be saved is told of, even after the storage's notice w
   tab.click("Dismiss")
   tab.click("Serve 350 g")
   expect tab.count(css(".tag")) == 8 and tab.has_text(css("body"), "couldn't be saved")
+}
+
+test "a harvest that can't be saved still opens its label, and is told of by name" {
+  set_time_limit(120s)
+  tab = open_bin()
+  tab.set_storage_full(true)
+  helpers.serve(tab)
+  tab.click("Dismiss")
+  tab.click(css(".tray button"))
+  tab.click("Harvest anyway")
+  expect tab.texts(css("dialog h2")) == ["Jar 1: 787 g of compost"]
+  expect tab.is_visible("That harvest couldn't be saved.")
 }
 
 test "each serving, cure and harvest is either saved or said not to be" {

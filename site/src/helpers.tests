@@ -116,3 +116,21 @@ pub fn house_nearly_won(first: Recipe) -> Home {
 
   panic("the tomatoes never ripened")
 }
+
+// Keeps house with the roast first, serves 9 peelings at the stop on the night of 7 Mar, and waits
+// until the night of 11 Mar.
+pub fn play_past_an_overflow() -> BrowserTab {
+  tab = open_home(homes.start(0))
+  tab.click("Wait a week")
+  let_days_pass(6)
+  add_handfuls(tab, 9, :peelings)
+  serve(tab)
+
+  // Time stops again on the night of 10 Mar.
+  tab.click("Wait a week")
+  let_days_pass(2)
+  tab.click("Wait a day")
+  let_days_pass(1)
+  expect tab.texts(css(".today")) == ["11 Mar night"]
+  tab
+}

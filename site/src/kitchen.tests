@@ -264,3 +264,40 @@ test "a tab that missed a serving can't put the same handfuls in its caddy or it
   expect tab.stored(:local, "worm-bin") == json.encode(elsewhere)
   expect tab.has_text(css(".toast"), "another tab") and tab.is_disabled("More bread")
 }
+
+test "the menu goes round after its last dinner, the heap stays put, and each game has its advice" {
+  set_time_limit(120s)
+  fading = "The scent from upstairs is fading."
+  tab = open_bin()
+  expect tab.texts(css(".advice")) == ["{fading} Serve a dinner to draw the worms up."]
+  tab.type("From the menu", "Party fruit salad")
+  tab.type("Where to heap it", "6")
+  serve(tab)
+  expect tab.value("From the menu") == "0" and tab.value("Label it as") == "Sunday roast"
+  expect tab.is_visible("Serve 600 g") and tab.value("Where to heap it") == "6"
+  helpers.keep_house(tab, "Sunday roast")
+  expect tab.texts(css(".advice")) == ["{fading} Serve from the pail to draw the worms up."]
+}
+
+test "the forecast waits while time passes, and comes back for the new day" {
+  tab = open_bin()
+  tab.type("From the menu", "Lemon tart")
+  expect tab.texts(css(".outlook dd"))[1] == "pH 3.3"
+  tab.click("Wait a day")
+  expect tab.texts(css(".outlook")) == ["Time is passing. Pause to see this dinner's forecast."]
+  let_days_pass(1)
+  expect tab.texts(css(".today")) == ["3 Mar morning"]
+  expect tab.texts(css(".outlook dd"))[1] == "pH 3.2"
+}
+
+test "five small servings leave a house room for one more" {
+  set_time_limit(120s)
+  tab = open_home(home.start(0))
+  for _ in 0..5 {
+    tab.click("More peelings")
+    serve(tab)
+  }
+
+  expect tab.texts(css(".today")) == ["7 Mar morning"] and tab.texts(css(".pail b")) == ["14 of 20"]
+  expect tab.texts(css(".room-left")) == ["The bin has room for 1 more serving."]
+}
