@@ -1,6 +1,7 @@
 // The date, and the buttons that let time pass.
 import icons { Icon }
 import ./bin { ticks_per_day }
+import ./clock
 import ./game
 import ./words
 
@@ -13,9 +14,14 @@ pub view Calendar() {
       " "
       <small>{times_of_day[game.bin.ticks % ticks_per_day]}</small>
     </p>
-    <button on.click={game.wait_days(1)}><Icon name={icons.step_forward}/>"Wait a day"</button>
-    <button on.click={game.wait_days(7)}><Icon name={icons.fast_forward}/>"Wait a week"</button>
-    <button class="icon" aria-label="Pause" disabled={not game.is_waiting} on.click={game.pause()}>
+    <button on.click={clock.wait_days(1)}><Icon name={icons.step_forward}/>"Wait a day"</button>
+    <button on.click={clock.wait_days(7)}><Icon name={icons.fast_forward}/>"Wait a week"</button>
+    <button
+      class="icon"
+      aria-label="Pause"
+      disabled={not clock.is_running}
+      on.click={clock.pause()}
+    >
       <Icon name={icons.pause}/>
     </button>
   </div>

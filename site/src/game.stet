@@ -1,9 +1,9 @@
-// The state of play, and the passing of time.
+// The state of play.
 import json
 import storage
 import widgets/toasts
-import ./bin as bins { ticks_per_day }
 import ./climate { Cure }
+import ./clock
 import ./dinner { Dinner }
 import ./grid { Column, Spot }
 import ./harvest as harvests { Harvest }
@@ -12,9 +12,6 @@ import ./kinds { Kind }
 import ./menu { Recipe }
 import ./receipt { Receipt }
 import ./score { Bests }
-import ./words
-
-const tick_length = 300ms
 
 // Every tab shows the one saved bin. If another tab plays on, this one stops and follows it.
 live saved = storage.slot<Home?>("worm-bin", none, on.outside_change: follow_other_tab())
@@ -27,37 +24,6 @@ pub live has_lost_save = @saved.is_unreadable and @saved.value is none
 pub live survey = @bin.survey()
 pub live tray = @bin.bottom_tray()
 pub live is_tray_ready = @bin.can_harvest() and @tray.stars() == 3
-
-pub live overflow_news = match @home.next_overflow() {
-  [] => "The next dinner would fit, with nothing thrown out."
-  lost => "The next dinner would throw out {words.handfuls(lost.map(item => item.kind))}."
-}
-
-live warning: Text? = if @home.is_last_chance() {
-  "The pail is about to overflow. {@overflow_news}"
-} else {
-  none
-}
-
-var warning_shown: Text? = none
-
-// Only a toast with a button can be taken down early, which is done by stopping its caller.
-action warn_of_overflow() {
-  restart if running
-
-  @warning_shown = @warning
-  text = copy (@warning else return)
-  if await toasts.show_with_button(text, "See the pail", kind: :warning) {
-    Window.scroll_to("pail")
-  }
-}
-
-// Any move may put the warning out of date, in this tab or another.
-task take_down_old_warning {
-  run while warn_of_overflow.running and @warning_shown != @warning
-
-  warn_of_overflow.stop()
-}
 
 // These have a slot of their own, so that they outlast a new bin, or one that can't be read.
 live saved_bests = storage.slot("worm-bests", Bests())
@@ -82,14 +48,6 @@ pub fn keep_score() {
 // A move that another tab saves counts too.
 live other_tabs = storage.watch("worm-", on.outside_change: keep_score())
 
-var ticks_to_wait = 0
-pub live is_waiting = @ticks_to_wait > 0
-
-// Asking again while time is passing adds to the wait.
-pub fn wait_days(days: Int) { @ticks_to_wait += days * ticks_per_day }
-
-pub fn pause() { @ticks_to_wait = 0 }
-
 // A browser has no lock on its storage, so another tab may save over a move that it hasn't heard of
 // yet. These are for the servings, cures and harvests that this tab has made in this bin.
 var receipts: List<Receipt> = []
@@ -103,7 +61,7 @@ pub live servings_lost = @lost_moves.count(made => made.deed == :serving)
 const caught_up = "The bin changed in another tab, so this one has caught up instead."
 
 fn follow_other_tab() {
-  pause()
+  clock.pause()
   missing = @receipts.filter(made => not made.is_in(@bin))
   @receipts.retain(made => made.is_in(@bin))
 
@@ -116,7 +74,7 @@ fn follow_other_tab() {
 
 // With no `first` dinner, the new bin is free play.
 pub fn start_over(first: Recipe?) {
-  pause()
+  clock.pause()
   @receipts = []
   keep_score()
   @saved.set(homes.start(first))
@@ -137,7 +95,7 @@ fn move_to(next: Home) -> Bool {
 
   keep_score()
   if not is_saved {
-    pause()
+    clock.pause()
 
     // If catching up undid an earlier move too, that notice has said it all.
     if @lost_moves.size == losses { toasts.show(caught_up) }
@@ -171,7 +129,7 @@ pub fn serve(dinner: Dinner, middle: Column) -> Bool {
   var next = copy @home
   if next.house is none { next.serve(dinner, middle) } else { next.serve_caddy(middle) }
   if not move_to(next) { return false }
-  @ticks_to_wait = max(@ticks_to_wait, ticks_per_day)
+  clock.wait_at_least_a_day()
   true
 }
 
@@ -193,27 +151,9 @@ pub fn harvest(agreed: Harvest) -> Size? {
   if move_to(next) { next.bin.jars.size - 1 } else { none }
 }
 
-task pass_time {
-  run while @is_waiting
-
-  loop {
-    await sleep(tick_length)
-    was_ready = @is_tray_ready
-    var next = copy @home
-    next.tick()
-    if not move_to(next) { return }
-    @ticks_to_wait -= 1
-
-    // The moment may last only a tick or two, so it mustn't slip by in the middle of a week.
-    if @is_tray_ready and not was_ready {
-      pause()
-      toasts.show("The bottom tray is empty and ripe.", kind: :success)
-    }
-
-    // The next tick is a morning's, so asking for time again goes on.
-    if @home.is_last_chance() {
-      pause()
-      warn_of_overflow()
-    }
-  }
+// Returns whether the quarter of a day has passed.
+pub fn tick() -> Bool {
+  var next = copy @home
+  next.tick()
+  move_to(next)
 }

@@ -3,6 +3,7 @@ import browser
 import ./cooking
 import ./game
 import ./home { House }
+import ./overflow
 import ./pail { capacity }
 import ./picture/bucket
 import ./words
@@ -42,5 +43,5 @@ pub view Household(house: House) {
       }
     </ol>
   </div>
-  <p class="verdict overflow" class.bad={@doomed > 0}>{game.overflow_news}</p>
+  <p class="verdict overflow" class.bad={@doomed > 0}>{overflow.news}</p>
 }

@@ -1,5 +1,6 @@
 // Starting a new bin, and picking which game it's for.
 import widgets/dialog
+import ./clock
 import ./game
 import ./inspection
 import ./menu { Recipe }
@@ -10,7 +11,7 @@ import ./words
 var is_open = false
 
 pub fn open() {
-  game.pause()
+  clock.pause()
   @is_open = true
 }
 

@@ -1,6 +1,7 @@
 // Tonight's dinner, while the player is still making it up.
 import json { Json }
 import storage
+import ./clock
 import ./dinner { Dinner, most_handfuls }
 import ./forecast
 import ./game
@@ -43,7 +44,7 @@ pub live refusal = game.bin.refusal(@draft.caddy.size)
 live scraps = Dinner { name: "", caddy: @draft.caddy }
 
 // Working this out takes too long to do at every tick, so it waits until time stands still.
-pub live outlook = if game.is_waiting {
+pub live outlook = if clock.is_running {
   none
 } else if game.house is none {
   forecast.foresee(game.bin, @scraps, @middle)

@@ -2,6 +2,7 @@
 import icons { Icon }
 import widgets/dialog
 import ./advice
+import ./clock
 import ./game
 import ./harvest { Harvest, ripe_percent }
 import ./jar { JarLabel }
@@ -13,7 +14,7 @@ pub view BottomTray() {
   action harvest() {
     skip if running
 
-    game.pause()
+    clock.pause()
     tray = copy game.tray
     if tray.stars() < 3 and not await confirm_early(tray) { return }
     @fresh_jar = game.harvest(tray)
