@@ -1,7 +1,7 @@
 // The state of play.
-import json
 import storage
 import widgets/toasts
+import ./bests
 import ./climate { Cure }
 import ./clock
 import ./dinner { Dinner }
@@ -11,7 +11,6 @@ import ./home as homes { Home }
 import ./kinds { Kind }
 import ./menu { Recipe }
 import ./receipt { Receipt }
-import ./score { Bests }
 
 // Every tab shows the one saved bin. If another tab plays on, this one stops and follows it.
 live saved = storage.slot<Home?>("worm-bin", none, on.outside_change: follow_other_tab())
@@ -24,29 +23,6 @@ pub live has_lost_save = @saved.is_unreadable and @saved.value is none
 pub live survey = @bin.survey()
 pub live tray = @bin.bottom_tray()
 pub live is_tray_ready = @bin.can_harvest() and @tray.stars() == 3
-
-// These have a slot of their own, so that they outlast a new bin, or one that can't be read.
-live saved_bests = storage.slot("worm-bests", Bests())
-
-// The best of the wins that this tab has seen, which the storage may not have yet.
-var wins = Bests()
-
-pub live bests = @saved_bests.value.merged(@wins)
-
-// This comes before a move is saved, so that a best has first call on any room, and after it, since
-// the move may have won or made room.
-pub fn keep_score() {
-  if @house is some(kept) and kept.win is some(score) { @wins.enter(kept.first, score) }
-  if @wins.by_first.is_empty() { return }
-
-  // After a failed save, a slot's `change` neither takes in what another tab has saved nor saves
-  // over it.
-  stored = json.try_decode<Bests>(Storage.get(:local, "worm-bests") else "") else Bests()
-  @saved_bests.set(stored.merged(@bests))
-}
-
-// A move that another tab saves counts too.
-live other_tabs = storage.watch("worm-", on.outside_change: keep_score())
 
 // A browser has no lock on its storage, so another tab may save over a move that it hasn't heard of
 // yet. These are for the servings, cures and harvests that this tab has made in this bin.
@@ -76,24 +52,20 @@ fn follow_other_tab() {
 pub fn start_over(first: Recipe?) {
   clock.pause()
   @receipts = []
-  keep_score()
-  @saved.set(homes.start(first))
-  keep_score()
+  bests.save_around(() => @saved.set(homes.start(first)))
 }
 
 // Saves the game that a move has led to. A tab that was frozen may have missed another's moves, and
 // then it catches up instead, and returns false.
 fn move_to(next: Home) -> Bool {
-  keep_score()
   (known, losses, was_failing) = (copy @saved.value, @lost_moves.size, @saved.has_failed)
   made = receipt.between(@bin, next.bin)
-  is_saved = @saved.change(newest => {
+  is_saved = bests.save_around(() => @saved.change(newest => {
     if newest != known { return false }
     newest = next
     true
-  })
+  }))
 
-  keep_score()
   if not is_saved {
     clock.pause()
 

@@ -1,5 +1,6 @@
 // Starting a new bin, and picking which game it's for.
 import widgets/dialog
+import ./bests
 import ./clock
 import ./game
 import ./inspection
@@ -63,7 +64,7 @@ view First(first: Recipe) {
     " "
     <small>{words.handfuls(dinner.caddy)}</small>
     " "
-    if game.bests.by_first.get(first) is some(best) {
+    if bests.all.by_first.get(first) is some(best) {
       <span class="best">
         "Best: {best.stars_missed.with_noun("star", "stars")} missed, {words.grams(best.thrown_out)} thrown out, {best.days.with_noun("day", "days")}"
       </span>

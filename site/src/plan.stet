@@ -18,20 +18,14 @@ live saved = storage.slot(
   on.outside_change: @before_serving = none,
 )
 
-// Making up a dinner is a move too.
-task keep_score {
-  restart on @saved.value
-
-  game.keep_score()
-}
-
-pub live recipe = @saved.value.recipe
-pub live middle = @saved.value.middle
+pub live current = @saved.value
+pub live recipe = @current.recipe
+pub live middle = @current.middle
 
 // A house's caddy is saved with its pail, so that the two always agree.
 pub live draft = match game.house {
   some(house) => Dinner { name: "", caddy: house.pail.caddy }
-  none => @saved.value.draft
+  none => @current.draft
 }
 
 // The picture watches these, to show a dinner falling into the bin.
@@ -86,7 +80,7 @@ pub fn serve() {
   if not game.serve(dinner, @middle) { return }
   @last_served = dinner
   @servings += 1
-  @before_serving = @saved.value
+  @before_serving = @current
   if game.house is none { choose_recipe(@recipe + 1) }
 }
 
