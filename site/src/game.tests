@@ -106,6 +106,22 @@ test "whatever the move, a tab that's behind catches up and says so, and can the
   expect tab.texts(css(".tag"))[0] == "2 Mar Sunday roast"
 }
 
+test "a tab says that it has caught up each time, and tells of an undone move only once" {
+  set_time_limit(120s)
+  var theirs = homes.start(none)
+  tab = open_bin()
+  tab.click("Serve 600 g")
+  for is_first_time in [true, false] {
+    theirs.tick()
+    tab.store(:local, "worm-bin", json.encode(theirs), is_heard: false)
+    tab.click("Wait a day")
+    let_days_pass(1)
+    expect tab.count(css(".toast")) == 1 and tab.has_text(css(".toast"), "caught up instead")
+    expect tab.has_text(css(".toast"), "undid 1 serving") == is_first_time
+    tab.click(css(".toast button"))
+  }
+}
+
 // A browser has no lock on its storage. A window that's waiting may read the bin just before
 // another serves, and save its next tick just after.
 test "a dinner that a waiting window saves over is back in its caddy, and its window says so" {

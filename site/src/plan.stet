@@ -12,10 +12,13 @@ import ./menu
 // `recipe` is the dinner on the menu that the caddy was last filled from.
 data Plan is Json { recipe: Size, draft: Dinner, middle: Column }
 
+// The plan as this tab last served it, until another tab changes the plan.
+var as_last_served: Plan? = none
+
 live saved = storage.slot(
   "worm-dinner",
   Plan { recipe: 0, draft: menu.dinners[0], middle: 2 },
-  on.outside_change: @before_serving = none,
+  on.outside_change: @as_last_served = none,
 )
 
 pub live current = @saved.value
@@ -80,17 +83,14 @@ pub fn serve() {
   if not game.serve(dinner, @middle) { return }
   @last_served = dinner
   @servings += 1
-  @before_serving = @current
+  @as_last_served = @current
   if game.house is none { choose_recipe(@recipe + 1) }
 }
 
-// The plan as this tab last served it, until another tab changes the plan.
-var before_serving: Plan? = none
-
-// A house's caddy isn't in the plan, and comes back with the bin.
-task take_back_lost_dinner {
-  restart on game.servings_lost
-
+// This is for when another tab has saved over a serving. A house's caddy isn't in the plan, and
+// comes back with the bin.
+pub fn take_back_last_dinner() {
+  // This tab may not have heard yet that another has changed the plan.
   @saved.read_again()
-  if @before_serving.take() is some(plan) { @saved.set(plan) }
+  if @as_last_served.take() is some(plan) { @saved.set(plan) }
 }
