@@ -5,7 +5,7 @@ import ./kinds { Kind }
 import ./scrap { Mass, Scrap, gram }
 
 pub const handful = 50 * gram
-pub const most_handfuls = 16
+const most_handfuls = 16
 
 // Every layer starts with this much shredded paper in each pocket, so the worms can get round a
 // heap.
@@ -15,9 +15,12 @@ pub const bedding = columns * bedding_per_pocket
 // The caddy has one item for each handful.
 pub data Dinner is Json { name: Text, caddy: List<Kind> }
 
-pub fn Dinner.handfuls(self, kind: Kind) -> Size { @caddy.count(other => other == kind) }
+pub fn has_room(caddy: [Kind]) -> Bool { caddy.size < most_handfuls }
 
-pub fn Dinner.mass(self) -> Mass { @caddy.size * handful }
+// Takes one handful of a kind out of a caddy, if it has any.
+pub fn put_back(edit caddy: List<Kind>, kind: Kind) {
+  if caddy.find(kind) is some(index) { _ = caddy.remove(index) }
+}
 
 // A handful of scraps, and the meal that it came from.
 pub data Handful is Json { meal: Size, kind: Kind }

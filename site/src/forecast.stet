@@ -1,7 +1,7 @@
-// What a dinner would do to the bin, found by serving it into a copy.
+// What a caddy would do to the bin, found by serving it into a copy.
 import ./bin { Bin, ticks_per_day }
+import ./caddy { Caddy }
 import ./climate { Climate, Trouble }
-import ./dinner { Dinner }
 import ./grid { Column, columns }
 import ./home { Home }
 
@@ -15,28 +15,14 @@ pub data Forecast { worst: Climate, below: List<Trouble> }
 pub fn Forecast.is_all_clear(self) -> Bool { @worst.is_safe() and @below.is_empty() }
 
 // This supposes that nothing more is served or harvested. It's none if the bin would refuse the
-// dinner.
-pub fn foresee(bin: Bin, dinner: Dinner, middle: Column) -> Forecast? {
-  var fed = copy bin
-  fed.serve(dinner, middle) catch _ { return none }
-  compare(bin, fed)
-}
-
-// The same for a house's caddy. Its handfuls are heaped dinner by dinner, so a dinner of the same
-// kinds wouldn't give quite the same bin.
-pub fn foresee_caddy(home: Home, middle: Column) -> Forecast? {
-  var fed = copy home
-  fed.serve_caddy(middle) catch _ { return none }
-  compare(home.bin, fed.bin)
-}
-
-// `fed` is the bin with one more layer.
-fn compare(bin: Bin, fed: Bin) -> Forecast {
-  ahead = worst_of_each_pocket(fed)
+// caddy.
+pub fn foresee(home: Home, caddy: Caddy, middle: Column) -> Forecast? {
+  fed = caddy.served_into(home, middle) catch _ { return none }
+  ahead = worst_of_each_pocket(fed.bin)
   older = ahead[..ahead.size - columns]
   var worst = ahead[older.size]
   for climate in ahead[older.size..] { worst = worse_of(worst, climate) }
-  Forecast { worst, below: troubles_added(older, bin) }
+  Forecast { worst, below: troubles_added(older, home.bin) }
 }
 
 // The troubles that `pockets` have, and that the same pockets wouldn't if the bin were left alone.

@@ -1,17 +1,19 @@
+import ./dinner { Dinner }
 import ./grid { Spot }
+import ./helpers { foresee_dinner }
 import ./kinds { Kind }
 import ./menu
 
 test "three of the menu's dinners go wrong, each in its own way" {
   troubles =
-    menu.dinners.map(dinner => foresee(menu.opening(), dinner, 2)?.worst.troubles() else [])
+    menu.dinners.map(dinner => foresee_dinner(menu.opening(), dinner, 2)?.worst.troubles() else [])
   expect troubles == [[], [], [], [], [], [], [:hot], [:sour], [:airless]]
 }
 
 test "the troubles that are forecast are just those that come in the next month" {
   dinner = Dinner { name: "Glut", caddy: List.filled(each(3, 5, 9, 16), each(Kind.all)) }
   var bin = menu.opening(), seen = Set<Trouble>()
-  foreseen = foresee(bin, dinner, 4)?.worst.troubles() else panic("the dinner was refused")
+  foreseen = foresee_dinner(bin, dinner, 4)?.worst.troubles() else panic("the dinner was refused")
   bin.serve(dinner, 4)
   for _ in 0..30 * ticks_per_day {
     bin.tick()
@@ -27,7 +29,7 @@ test "the troubles that are forecast are just those that come in the next month"
 test "the forecast's figures are just the worst that the new layer goes on to reach" {
   (dinner, middle) = (each(menu.dinners), each(0, 4))
   var bin = menu.opening(), seen = List<Climate>()
-  worst = foresee(bin, dinner, middle)?.worst else panic("the dinner was refused")
+  worst = foresee_dinner(bin, dinner, middle)?.worst else panic("the dinner was refused")
   bin.serve(dinner, middle)
   for _ in 0..24 * ticks_per_day {
     seen.extend(bin.survey().climates[6 * columns..])
@@ -42,7 +44,7 @@ test "the forecast's figures are just the worst that the new layer goes on to re
 test "a dinner that doesn't turn sour until its thirteenth day is forecast to" {
   dinner = Dinner { name: "Lemon curd", caddy: [:citrus, :citrus, :citrus, :eggshell] }
   var bin = menu.opening()
-  foreseen = foresee(bin, dinner, 4)?.worst.troubles()
+  foreseen = foresee_dinner(bin, dinner, 4)?.worst.troubles()
   bin.serve(dinner, 4)
   for _ in 0..49 { bin.tick() }
   expect bin.survey().climate(Spot { layer: 6, column: 4 }).has(:sour) and foreseen == [:sour]
@@ -55,7 +57,7 @@ test "however nearly its eggshell cancels its citrus, a dinner's forecast holds 
   (dinner, middle) = (Dinner { name: "Lemon curd", caddy }, each(0, 1, 4))
   var bin = Bin(Dinner { name: "Bedding", caddy: [:paper] }, each(0, 15, 48)), turns_sour = false
   for _ in 0..ticks_per_day { bin.tick() }
-  worst = foresee(bin, dinner, middle)?.worst else panic("the dinner was refused")
+  worst = foresee_dinner(bin, dinner, middle)?.worst else panic("the dinner was refused")
   bin.serve(dinner, middle)
   for _ in 0..42 * ticks_per_day {
     bin.tick()
@@ -86,7 +88,7 @@ test "a forecast is all clear just when the dinner would spoil no pocket, in any
   bin.serve(each(menu.dinners), 2)
   for _ in 0..ticks_per_day { bin.tick() }
   (dinner, middle) = (each(menu.dinners), each(2, 6))
-  is_all_clear = foresee(bin, dinner, middle)?.is_all_clear()
+  is_all_clear = foresee_dinner(bin, dinner, middle)?.is_all_clear()
   anyway = spoiled(bin)
   bin.serve(dinner, middle)
   var is_harmless = true
@@ -101,7 +103,8 @@ test "a caddy of several dinners is forecast exactly, though the household goes 
   var kept = home.start(each(0, 5, 7)), seen = List<Climate>()
   for _ in 0..6 * ticks_per_day { kept.tick() }
   for kind in Kind.all.flat_map(kind => List.filled(7, kind)) { kept.pick(kind) }
-  worst = foresee_caddy(kept, 6)?.worst else panic("the caddy was refused")
+  worst =
+    foresee(kept, Caddy(kept.house, menu.dinners[0]), 6)?.worst else panic("the caddy was refused")
   kept.serve_caddy(6)
   for _ in 0..24 * ticks_per_day {
     seen.extend(kept.bin.survey().climates[6 * columns..])

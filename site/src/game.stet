@@ -1,9 +1,9 @@
 // The game as it stands, and the moves that change it.
 import widgets/toasts
 import ./bests
+import ./caddy { Caddy }
 import ./climate { Cure }
 import ./clock
-import ./dinner { Dinner }
 import ./grid { Column, Spot }
 import ./harvest as harvests { Harvest }
 import ./home as homes { Home }
@@ -61,12 +61,9 @@ pub fn put_back(kind: Kind) {
   _ = move_to(next)
 }
 
-// Serves `dinner` in free play, and otherwise the pail's caddy. Returns whether it went in. A day
-// passes after it, so that the next one can be served.
-pub fn serve(dinner: Dinner, middle: Column) -> Bool {
-  var next = copy @home
-  if next.house is none { next.serve(dinner, middle) } else { next.serve_caddy(middle) }
-  if not move_to(next) { return false }
+// Returns whether the caddy went in. A day passes after it, so that the next one can be served.
+pub fn serve(caddy: Caddy, middle: Column) -> Bool {
+  if not move_to(caddy.served_into(@home, middle)) { return false }
   clock.wait_at_least_a_day()
   true
 }

@@ -1,6 +1,7 @@
 import json
 import test_tabs { BrowserTab, css }
 import ./helpers { let_days_pass, open_bin, open_home, pass_ticks, repaint }
+import ./dinner
 
 with test_tabs
 
@@ -221,7 +222,7 @@ type Rival = tick | serving | harvest
 // On 5 Mar, with an airless pocket at the top left. A house has greens in its caddy.
 fn ready_for_any_move(is_house: Bool) -> Home {
   var kept = homes.start(if is_house { 2 } else { none })
-  melons = Dinner { name: "Melons", caddy: List.filled(4, Kind.melon) }
+  melons = dinner.Dinner { name: "Melons", caddy: List.filled(4, Kind.melon) }
   if is_house {
     for kind in melons.caddy { kept.pick(kind) }
     kept.serve_caddy(0)

@@ -2,7 +2,11 @@
 import json
 import test_tabs { BrowserTab, TestColor, css, open_blank_tab, wait }
 import ./bin { Bin }
+import ./caddy { Caddy }
+import ./dinner { Dinner }
+import ./forecast { Forecast }
 import ./garden
+import ./grid { Column }
 import ./home as homes { Home }
 import ./kinds { Kind }
 import ./menu { Recipe }
@@ -68,6 +72,11 @@ pub fn pass_ticks(edit home: Home, ticks: Int) {
 pub fn serve_handfuls(edit home: Home, kinds: [Kind]) {
   for kind in kinds { home.pick(kind) }
   home.serve_caddy(2)
+}
+
+// The forecast for a dinner in free play.
+pub fn foresee_dinner(bin: Bin, dinner: Dinner, middle: Column) -> Forecast? {
+  forecast.foresee(Home(bin), Caddy(none, dinner), middle)
 }
 
 pub fn open_home(home: Home) -> BrowserTab {

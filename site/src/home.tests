@@ -130,7 +130,7 @@ data Model { pail: List<List<Int>> = [], served: List<Int> = [], thrown_out: Lis
 fn Model.has(self, kind: Kind) -> Int { @pail.sum(row => row[Int(kind)]) }
 
 fn Model.cook(edit self, dinner: Dinner) {
-  @pail.push(Kind.all.map(kind => Int(dinner.handfuls(kind))))
+  @pail.push(Kind.all.map(kind => Int(dinner.caddy.count(other => other == kind))))
   @served.push(0)
   @thrown_out.push(0)
   for meal in 0..@pail.size {

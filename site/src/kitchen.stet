@@ -65,7 +65,7 @@ pub view Kitchen() {
     <Outlook/>
     <button class="primary" disabled={plan.refusal is not none} on.click={submit()}>
       <Icon name={icons.utensils}/>
-      "Serve {words.grams(plan.draft.mass())}"
+      "Serve {words.grams(plan.caddy.mass())}"
     </button>
   </section>
 }
@@ -89,7 +89,7 @@ view FreePlay() {
       <input
         maxlength="40"
         placeholder="Leftovers"
-        value={plan.draft.name}
+        value={plan.name}
         on.input={plan.rename(value)}
       />
     </label>
@@ -123,7 +123,7 @@ view Outlook() {
 }
 
 view Handfuls(kind: Kind) {
-  live count = plan.draft.handfuls(kind)
+  live count = plan.caddy.count(kind)
   live in_pail = game.house.map(house => pail.of_kind(house.pail.waiting, kind))
 
   <li class.none={(@in_pail else @count) == 0}>
@@ -138,7 +138,7 @@ view Handfuls(kind: Kind) {
       class="icon small ghost"
       aria-label="Less {kind.name}"
       disabled={@count == 0}
-      on.click={plan.remove_handful(kind)}
+      on.click={plan.put_back(kind)}
     >
       <Icon name={icons.minus}/>
     </button>
@@ -149,8 +149,8 @@ view Handfuls(kind: Kind) {
     <button
       class="icon small ghost"
       aria-label="More {kind.name}"
-      disabled={not plan.can_add(kind)}
-      on.click={plan.add_handful(kind)}
+      disabled={not plan.caddy.on_offer.has(kind)}
+      on.click={plan.pick(kind)}
     >
       <Icon name={icons.plus}/>
     </button>

@@ -1,6 +1,5 @@
 import json
 import test_tabs { BrowserTab, css }
-import ./forecast
 import ./helpers { add_handfuls, let_days_pass, open_bin, open_home, point_in_picture, serve }
 import ./home
 
@@ -126,7 +125,8 @@ test "the forecast's figures are for the chosen dinner in the chosen place" {
   tab = open_bin()
   tab.type("From the menu", "Late breakfast")
   tab.type("Where to heap it", "7")
-  worst = forecast.foresee(menu.opening(), menu.dinners[6], 7)?.worst else panic("it was refused")
+  worst =
+    helpers.foresee_dinner(menu.opening(), menu.dinners[6], 7)?.worst else panic("it was refused")
   expect tab.texts(css(".outlook dd"))
     == ["{worst.temperature} °C", "pH {worst.ph / 10}.{worst.ph % 10}", "{worst.air}%"]
 }

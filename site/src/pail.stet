@@ -1,7 +1,7 @@
 // The pail, where cooked scraps wait to be served or thrown out, and the caddy that's filled from
 // it.
 import json { Json }
-import ./dinner { Handful, comes_by, count_in, is_oldest_first, most_handfuls }
+import ./dinner { Handful, comes_by, count_in, has_room, is_oldest_first }
 import ./kinds { Kind }
 
 pub const capacity = 20
@@ -30,7 +30,7 @@ pub fn Pail.new() -> Pail { Pail {} }
 fn Pail.in_caddy(self, kind: Kind) -> Size { @caddy.count(other => other == kind) }
 
 pub fn Pail.can_pick(self, kind: Kind) -> Bool {
-  @caddy.size < most_handfuls and @in_caddy(kind) < of_kind(@waiting, kind)
+  has_room(@caddy) and @in_caddy(kind) < of_kind(@waiting, kind)
 }
 
 // Puts a handful in the caddy, if the pail has one to spare and the caddy has room.
@@ -50,7 +50,7 @@ pub fn Pail.put_back(edit self, kind: Kind) {
 
   claim @waiting == old @waiting and @thrown_out == old @thrown_out
 
-  if @caddy.find(kind) is some(index) { _ = @caddy.remove(index) }
+  dinner.put_back(edit @caddy, kind)
 }
 
 // What would be thrown out if these were added.

@@ -156,9 +156,9 @@ fn paint_caddy(pen: Pen, frame: Frame) {
     caddy.draw_caddy(pen, frame.strata, plan.last_served, frame.caddy_x, (poured * pi).sin().sqrt())
   } else {
     if plan.refusal is none {
-      caddy.draw_heap_outline(pen, frame.strata, plan.draft, frame.caddy_x)
+      caddy.draw_heap_outline(pen, frame.strata, plan.caddy.handfuls, frame.caddy_x)
     }
 
-    caddy.draw_caddy(pen, frame.strata, plan.draft, frame.caddy_x, 0.0)
+    caddy.draw_caddy(pen, frame.strata, plan.caddy.handfuls, frame.caddy_x, 0.0)
   }
 }

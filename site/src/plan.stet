@@ -1,8 +1,9 @@
 // Tonight's dinner, while the player is still making it up.
 import json { Json }
 import storage
+import ./caddy as caddies { Caddy }
 import ./clock
-import ./dinner { Dinner, most_handfuls }
+import ./dinner { Dinner }
 import ./forecast
 import ./game
 import ./grid { Column }
@@ -24,34 +25,21 @@ live saved = storage.slot(
 pub live current = @saved.value
 pub live recipe = @current.recipe
 pub live middle = @current.middle
-
-// A house's caddy is saved with its pail, so that the two always agree.
-pub live draft = match game.house {
-  some(house) => Dinner { name: "", caddy: house.pail.caddy }
-  none => @current.draft
-}
+pub live name = @current.draft.name
+pub live caddy = Caddy(game.house, @current.draft)
 
 // The picture watches these, to show a dinner falling into the bin.
 pub var servings = 0
-pub var last_served = menu.dinners[0]
+pub var last_served: List<Kind> = []
 
-pub live refusal = game.bin.refusal(@draft.caddy.size)
+pub live refusal = game.bin.refusal(@caddy.handfuls.size)
 
 // The name is left out, so that typing it doesn't run the forecast again at each key.
-live scraps = Dinner { name: "", caddy: @draft.caddy }
+live unnamed_caddy = Caddy(game.house, Dinner { ..@current.draft, name: "" })
 
 // Working this out takes too long to do at every tick, so it waits until time stands still.
-pub live outlook = if clock.is_running {
-  none
-} else if game.house is none {
-  forecast.foresee(game.bin, @scraps, @middle)
-} else {
-  forecast.foresee_caddy(game.home, @middle)
-}
-
-pub fn can_add(kind: Kind) -> Bool {
-  game.house?.pail.can_pick(kind) else (@draft.caddy.size < most_handfuls)
-}
+pub live outlook =
+  if clock.is_running { none } else { forecast.foresee(game.home, @unnamed_caddy, @middle) }
 
 pub fn choose_recipe(index: Size) {
   @saved.change(plan => {
@@ -62,29 +50,29 @@ pub fn choose_recipe(index: Size) {
 
 pub fn rename(name: Str) { @saved.change(plan => plan.draft.name = name) }
 
-pub fn add_handful(kind: Kind) {
-  if game.house is not none { return game.pick(kind) }
-  @saved.change(plan => if plan.draft.caddy.size < most_handfuls { plan.draft.caddy.push(kind) })
-}
-
-pub fn remove_handful(kind: Kind) {
-  if game.house is not none { return game.put_back(kind) }
-  @saved.change(plan => {
-    if plan.draft.caddy.find(kind) is some(index) { _ = plan.draft.caddy.remove(index) }
-  })
-}
-
 pub fn aim(column: Column) { @saved.change(plan => plan.middle = column) }
 
+// A house's caddy is saved with its pail, so that the two always agree. So changing it is one of the
+// game's moves, and leaves the plan's menu and draft alone.
+live is_from_pail = @caddy.source is :pail
+
+pub fn pick(kind: Kind) {
+  if @is_from_pail { return game.pick(kind) }
+  @saved.change(plan => if dinner.has_room(plan.draft.caddy) { plan.draft.caddy.push(kind) })
+}
+
+pub fn put_back(kind: Kind) {
+  if @is_from_pail { return game.put_back(kind) }
+  @saved.change(plan => dinner.put_back(edit plan.draft.caddy, kind))
+}
+
 pub fn serve() {
-  if @refusal is not none { return }
-  name = if @draft.name.is_blank() { "Leftovers" } else { @draft.name.trim() }
-  dinner = Dinner { ..@draft, name }
-  if not game.serve(dinner, @middle) { return }
-  @last_served = dinner
+  served = copy @caddy
+  if @refusal is not none or not game.serve(served, @middle) { return }
+  @last_served = served.handfuls
   @servings += 1
   @as_last_served = @current
-  if game.house is none { choose_recipe(@recipe + 1) }
+  if not @is_from_pail { choose_recipe(@recipe + 1) }
 }
 
 // This is for when another tab has saved over a serving. A house's caddy isn't in the plan, and

@@ -1,8 +1,8 @@
 // Draws the kitchen caddy over the bin, the heap that it would make, and scraps as they fall.
 import browser
 import math { pi, tau }
-import ../dinner { Dinner }
 import ../grid { Column }
+import ../kinds { Kind }
 import ../noise { fraction }
 import ./pen { Pen, fill_box, stroke }
 import ./pieces { draw_piece }
@@ -13,11 +13,11 @@ pub const fall_seconds = 0.9
 fn rim_height(strata: Strata) -> F64 { strata.trays[strata.trays.size - 1].top - 44.0 }
 
 // `tilt` goes from 0 for upright, to 1 for pouring.
-pub fn draw_caddy(pen: Pen, strata: Strata, dinner: Dinner, x: F64, tilt: F64) {
+pub fn draw_caddy(pen: Pen, strata: Strata, handfuls: [Kind], x: F64, tilt: F64) {
   pen.save()
   pen.translate(x, rim_height(strata) + 11.0 * tilt)
   pen.rotate(tilt * 2.2)
-  for index, kind in if tilt > 0.0 { [] } else { dinner.caddy } {
+  for index, kind in if tilt > 0.0 { [] } else { handfuls } {
     // The first handfuls line the rim, and later ones pile up toward the middle.
     row = F64(index / 6)
     at = Point { x: (F64(index * 5 % 6) - 2.5) * (11.0 - 2.5 * row), y: -4.0 - 8.0 * row }
@@ -35,9 +35,9 @@ pub fn draw_caddy(pen: Pen, strata: Strata, dinner: Dinner, x: F64, tilt: F64) {
 }
 
 // A dashed mound on the surface, which is taller for a larger dinner.
-pub fn draw_heap_outline(pen: Pen, strata: Strata, dinner: Dinner, middle: F64) {
+pub fn draw_heap_outline(pen: Pen, strata: Strata, handfuls: [Kind], middle: F64) {
   reach = 2.5 * column_width
-  peak = 10.0 + 3.2 * F64(dinner.caddy.size)
+  peak = 10.0 + 3.2 * F64(handfuls.size)
   ground = strata.landing()
   pen.begin_path()
   for step in 0..=40 {
@@ -54,8 +54,8 @@ pub fn draw_heap_outline(pen: Pen, strata: Strata, dinner: Dinner, middle: F64) 
 }
 
 // `elapsed` is how many seconds ago the caddy was tipped.
-pub fn draw_falling(pen: Pen, strata: Strata, dinner: Dinner, middle: Column, elapsed: F64) {
-  for index, kind in dinner.caddy + dinner.caddy {
+pub fn draw_falling(pen: Pen, strata: Strata, handfuls: [Kind], middle: Column, elapsed: F64) {
+  for index, kind in handfuls + handfuls {
     part = elapsed / fall_seconds * 2.0 - fraction(index, 1)
     if not (0.0 <= part <= 1.0) { continue }
     landing = (middle_of(middle) + (fraction(index, 2) - 0.5) * 3.0 * column_width).clamp(
