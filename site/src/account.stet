@@ -1,4 +1,5 @@
 // A fate in whole grams, as the page shows it.
+import fields
 import ./scrap { Fate, gram, nearest_gram }
 
 pub table Form | label: Str | color: Literal {
@@ -10,6 +11,8 @@ pub table Form | label: Str | color: Literal {
 }
 
 pub data Account { food: Int, worm: Int, compost: Int, gas: Int, water: Int }
+
+pub Account is fields.Fields
 
 pub fn Account.total(self) -> Int { @food + @worm + @compost + @gas + @water }
 

@@ -39,7 +39,8 @@
   font-size: 13px;
 }
 
-/* Between a phone and a wide screen, the columns share what room there is, and don't scroll. */
+/* Between a phone and a wide screen, the columns share what room there is, and don't scroll.
+   A column's class is on each of its cells, and on the button in its heading. */
 @media (48rem < width < 1300px) {
   .books :global(table) {
     min-width: 0;
@@ -50,7 +51,7 @@
     font-size: clamp(12px, 1.5vw, 14px);
   }
 
-  .books :global(th:not(:first-child)) {
+  .books :global(th:not(:has(.column-dinner))) {
     width: 8%;
   }
 
@@ -70,21 +71,22 @@
     white-space: normal;
   }
 
-  /* These have the longest words: "Compost", "Served" and a house's "Thrown out". */
-  .books :global(th:nth-last-child(3)) {
+  /* These have the longest words, and in free play there's room to spare for the date. */
+  .books :global(th:has(.column-compost)) {
     width: 10.5%;
   }
 
-  .books :global(th:is(:nth-last-child(7), :nth-last-child(8))) {
+  .books :global(th:has(.column-served, .column-thrown_out)),
+  .books:not(.has-pail) :global(th:has(.column-date)) {
     width: 9%;
   }
 
-  /* This is the bar's column, which gets the pail's room in free play. */
-  .books :global(:is(th, td):nth-last-child(6)) {
+  /* The bar's column is the one with no button to sort by. It gets the pail's room in free play. */
+  .books :global(:is(th:not(:has(button)), td.column-now)) {
     padding-inline-start: 14px;
   }
 
-  .books:not(.has-pail) :global(th:nth-last-child(6)) {
+  .books:not(.has-pail) :global(th:not(:has(button))) {
     width: 20%;
   }
 }
@@ -133,28 +135,28 @@
     content: none;
   }
 
-  .books :global(td:nth-child(1)) {
+  .books :global(td.column-dinner) {
     grid-area: name;
   }
 
-  .books :global(tr:has(.name) > td:nth-child(2)) {
+  .books :global(tr:has(.name) > td.column-date) {
     grid-area: date;
     text-align: end;
   }
 
-  .books :global(td:has(.bar)) {
+  .books :global(td.column-now) {
     grid-area: bar;
   }
 
-  .books :global(td:has([data-of="served"])) {
+  .books :global(td.column-served) {
     grid-area: served;
   }
 
-  .books :global(td:has([data-of="in pail"])) {
+  .books :global(td.column-in_pail) {
     grid-area: pail;
   }
 
-  .books :global(td:has([data-of="thrown out"])) {
+  .books :global(td.column-thrown_out) {
     grid-area: thrown;
   }
 

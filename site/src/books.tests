@@ -182,3 +182,18 @@ test "a click on a heading sorts by that column, and a second click reverses it"
     expect figures(tab, ".books [data-of='served']") == expected
   }
 }
+
+test "each column of figures sorts by the figures that it shows" {
+  set_time_limit(120s)
+  var kept = homes.start(0)
+  pass_ticks(edit kept, 36)
+  tab = open_home(kept)
+  for heading in [
+    "In the pail", "Thrown out", "Served", "Food", "Worm", "Compost", "Gas", "Water",
+  ] {
+    cells = ".books td[data-label='{heading}']"
+    before = figures(tab, cells)
+    tab.click(css(".books th button", showing: heading))
+    expect before.size == 10 and figures(tab, cells) == before.sorted()
+  }
+}
