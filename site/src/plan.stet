@@ -38,8 +38,11 @@ pub live refusal = game.bin.refusal(@caddy.handfuls.size)
 live unnamed_caddy = Caddy(game.house, Dinner { ..@current.draft, name: "" })
 
 // Working this out takes too long to do at every tick, so it waits until time stands still.
-pub live outlook =
-  if clock.is_running { none } else { forecast.foresee(game.home, @unnamed_caddy, @middle) }
+pub live outlook = if clock.is_running {
+  none
+} else {
+  forecast.foresee(game.home, @unnamed_caddy, @middle)
+}
 
 pub fn choose_recipe(index: Size) {
   @saved.change(plan => {
@@ -52,8 +55,8 @@ pub fn rename(name: Str) { @saved.change(plan => plan.draft.name = name) }
 
 pub fn aim(column: Column) { @saved.change(plan => plan.middle = column) }
 
-// A house's caddy is saved with its pail, so that the two always agree. So changing it is one of the
-// game's moves, and leaves the plan's menu and draft alone.
+// A house's caddy is saved with its pail, so that the two always agree. So changing it is one of
+// the game's moves, and leaves the plan's menu and draft alone.
 live is_from_pail = @caddy.source is :pail
 
 pub fn pick(kind: Kind) {

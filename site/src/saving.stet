@@ -28,5 +28,5 @@ pub helper shared_game(on.outside_change) {
   }
 
   // Saves a new game, whatever another tab has saved.
-  pub fn overwrite(next: Home) { @slot.set(next) }
+  pub fn overwrite(take next: Home) { @slot.set(next) }
 }
