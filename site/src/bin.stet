@@ -3,7 +3,7 @@ import json { Json }
 import ./choice
 import ./climate { Cure, room_temperature }
 import ./dinner { Dinner, Handful, bedding, handful, count_in, meals_in, scraps_of, served_as }
-import ./grid { Column, Span, Spot, columns, layers_per_tray, most_layers, steps_between }
+import ./grid { Column, Span, Spot, columns, layers_per_tray, most_layers }
 import ./harvest { Harvest, compost_from }
 import ./kinds { Kind }
 import ./noise
@@ -228,6 +228,8 @@ pub spec fn is_fresh_handful(scrap: Scrap, kind: Kind, meal: Int, spot: Spot) ->
     and every other, _ in scrap.portions { other == spot }
 }
 
+// Only a serving claims this total. Time and harvests keep each scrap's own `served`, which says
+// more.
 spec fn served_in(scraps: [Scrap]) -> Int { scraps.sum(scrap => scrap.served) }
 
 spec fn have_aged(before: [Scrap], after: [Scrap]) -> Bool {
@@ -246,7 +248,8 @@ spec fn tosses_rest(tick: Size, worm: Resident) -> Bool {
 }
 
 // What one tick may do to a resident. A cocoon lies where it was laid until it's due. A worm goes
-// where it chooses, and only one that's safe may rest instead.
+// where it chooses, and only one that's safe may rest instead. So by `is_good_choice`, nobody moves
+// more than one pocket, and a worm that's safe stays safe.
 spec fn spends_tick(survey: Survey, tick: Size, before: Resident, after: Resident) -> Bool {
   opaque
   has_stayed = after.spot == before.spot
@@ -265,20 +268,17 @@ spec fn is_newly_laid(tick: Size, resident: Resident) -> Bool {
 
 // A quarter of a day. Everyone goes by the climate as it was when the tick began.
 pub fn Bin.tick(edit self) {
-  // Time takes no scrap off the books, and nobody vanishes or jumps.
-  claim served_in(@scraps) == old served_in(@scraps)
-  claim have_aged(old @scraps, @scraps)
-  claim every meal: Size, kind: Kind { @fed(meal, kind) == old @fed(meal, kind) }
-  claim @residents.size >= old @residents.size
-  claim every index, before in old @residents {
-    @residents[index].id == before.id and steps_between(before.spot, @residents[index].spot) <= 1
-  }
-
   claim @ticks == old @ticks + 1
   claim @meals == old @meals
     and @layers == old @layers
     and @floor == old @floor
     and @jars == old @jars
+
+  // Time takes no scrap off the books.
+  claim have_aged(old @scraps, @scraps)
+
+  // Nobody vanishes, which `spends_tick` can't say, since it's about one resident.
+  claim @residents.size >= old @residents.size
   claim every index, before in old @residents {
     spends_tick(old @survey(), old @ticks, before, @residents[index])
   }
@@ -335,8 +335,6 @@ fn decay(edit scraps: List<Scrap>, survey: Survey) {
 fn Bin.live(edit self, index: Size, survey: Survey) {
   require survey.span == @span()
   proved require @residents.get(index)?.stage == :worm
-  spec start = old @residents[index].spot
-  claim if survey.climate(start).is_safe() { survey.climate(@residents[index].spot).is_safe() }
   claim spends_tick(survey, @ticks, old @residents[index], @residents[index])
   claim @ticks == old @ticks and have_aged(old @scraps, @scraps)
 
@@ -390,7 +388,6 @@ fn Bin.lay(edit self, parent: Size, spot: Spot) {
 // The colony's bodies are one pool, which gives up its oldest scraps first.
 fn take_from_worms(edit scraps: List<Scrap>, mass: Mass, exit: Exit) {
   require mass <= scraps.sum(scrap => scrap.worm)
-  claim served_in(scraps) == old served_in(scraps)
   claim have_aged(old scraps, scraps)
   claim if exit == :harvest { have_same_books(old scraps, scraps) }
   claim scraps.sum(scrap => scrap.worm) == old scraps.sum(scrap => scrap.worm) - mass
@@ -418,9 +415,7 @@ pub fn Bin.can_harvest(self) -> Bool { @layers.size > @floor + layers_per_tray }
 // Takes out the bottom tray, with anyone who's still in it.
 pub fn Bin.harvest(edit self) -> Harvest {
   require @can_harvest()
-  claim served_in(@scraps) == old served_in(@scraps)
   claim have_same_books(old @scraps, @scraps)
-  claim every meal: Size, kind: Kind { @fed(meal, kind) == old @fed(meal, kind) }
   claim @floor == old @floor + 4
     and @meals == old @meals
     and @layers == old @layers
