@@ -24,7 +24,7 @@ const crowded = 140
 // How much old compost clings to a worm as it changes layers, in milligrams.
 const load = 120
 
-// A dinner, and the day that it was cooked.
+// One cooking of a dinner. dinner.stet says how a Meal, a Dinner and a Recipe differ.
 pub data Meal is Json { name: Text, day: Size }
 
 // One serving: the day that it went in, and the meals that it came from, oldest first.
@@ -234,12 +234,12 @@ spec fn served_in(scraps: [Scrap]) -> Int { scraps.sum(scrap => scrap.served) }
 
 spec fn have_aged(before: [Scrap], after: [Scrap]) -> Bool {
   after.size == before.size
-    and every index in 0..after.size { after[index].books().can_follow(before[index].books()) }
+    and every index in 0..after.size { after[index].tally().can_follow(before[index].tally()) }
 }
 
-spec fn have_same_books(before: [Scrap], after: [Scrap]) -> Bool {
+spec fn have_same_tallies(before: [Scrap], after: [Scrap]) -> Bool {
   after.size == before.size
-    and every index in 0..after.size { after[index].books() == before[index].books() }
+    and every index in 0..after.size { after[index].tally() == before[index].tally() }
 }
 
 // A toss of a coin, which is new for each worm at each tick.
@@ -389,7 +389,7 @@ fn Bin.lay(edit self, parent: Size, spot: Spot) {
 fn take_from_worms(edit scraps: List<Scrap>, mass: Mass, exit: Exit) {
   require mass <= scraps.sum(scrap => scrap.worm)
   claim have_aged(old scraps, scraps)
-  claim if exit == :harvest { have_same_books(old scraps, scraps) }
+  claim if exit == :harvest { have_same_tallies(old scraps, scraps) }
   claim scraps.sum(scrap => scrap.worm) == old scraps.sum(scrap => scrap.worm) - mass
 
   var left = mass
@@ -415,7 +415,7 @@ pub fn Bin.can_harvest(self) -> Bool { @layers.size > @floor + layers_per_tray }
 // Takes out the bottom tray, with anyone who's still in it.
 pub fn Bin.harvest(edit self) -> Harvest {
   require @can_harvest()
-  claim have_same_books(old @scraps, @scraps)
+  claim have_same_tallies(old @scraps, @scraps)
   claim @floor == old @floor + 4
     and @meals == old @meals
     and @layers == old @layers
@@ -458,13 +458,13 @@ pub fn Bin.harvest(edit self) -> Harvest {
 pub fn Bin.fate_of(self, meal: Size) -> Fate {
   claim result.total() == @scraps.sum(scrap => if scrap.meal == meal { scrap.served } else { 0 })
 
-  claim result.food == @scraps.sum(scrap => if scrap.meal == meal { scrap.books().food } else { 0 })
-  claim result.worm == @scraps.sum(scrap => if scrap.meal == meal { scrap.books().worm } else { 0 })
+  claim result.food == @scraps.sum(scrap => if scrap.meal == meal { scrap.tally().food } else { 0 })
+  claim result.worm == @scraps.sum(scrap => if scrap.meal == meal { scrap.tally().worm } else { 0 })
   claim result.compost
-    == @scraps.sum(scrap => if scrap.meal == meal { scrap.books().compost } else { 0 })
-  claim result.gas == @scraps.sum(scrap => if scrap.meal == meal { scrap.books().gas } else { 0 })
+    == @scraps.sum(scrap => if scrap.meal == meal { scrap.tally().compost } else { 0 })
+  claim result.gas == @scraps.sum(scrap => if scrap.meal == meal { scrap.tally().gas } else { 0 })
   claim result.water
-    == @scraps.sum(scrap => if scrap.meal == meal { scrap.books().water } else { 0 })
+    == @scraps.sum(scrap => if scrap.meal == meal { scrap.tally().water } else { 0 })
 
   var fate = Fate {}
   for scrap in @scraps {

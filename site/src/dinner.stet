@@ -1,4 +1,10 @@
 // What one dinner leaves in the kitchen caddy, and how that lies once it's tipped into the bin.
+//
+// The page says "dinner" for three things, which the code tells apart:
+// - A `Dinner` is a name and some scraps, whether it's on the menu or made up. It has no date.
+// - A `menu.Recipe` is a number, which says which of the menu's Dinners is meant.
+// - A `bin.Meal` is the record that a Dinner was cooked on a certain day. Scraps and handfuls name
+//   their `meal` by its place in the bin's list. The roast is one Recipe, but a new Meal each time.
 import json { Json }
 import ./grid { Column, columns }
 import ./kinds { Kind }

@@ -5,7 +5,7 @@ import ./game
 import ./home { House }
 import ./overflow
 import ./pail { capacity }
-import ./picture/bucket
+import ./picture/pail as pail_picture
 import ./words
 
 pub view Household(house: House) {
@@ -15,15 +15,15 @@ pub view Household(house: House) {
 
   fn draw(canvas: HTMLCanvasElement) {
     pen = canvas.get_context("2d") else return
-    bucket.draw_pail(pen, @kinds, @doomed)
+    pail_picture.draw_pail(pen, @kinds, @doomed)
   }
 
   <div id="pail" class="household">
     <figure class="pail">
       <canvas
         key={(@kinds, @doomed)}
-        width={3.0 * bucket.width}
-        height={3.0 * bucket.height}
+        width={3.0 * pail_picture.width}
+        height={3.0 * pail_picture.height}
         role="img"
         aria-label="The pail holds {@contents}"
         on.mount={draw(element)}

@@ -132,8 +132,8 @@ test "time doesn't stop for an overflow when the bin is full" {
 
 // The color in the middle of a handful's place, and at its corner.
 fn colors_at(tab: BrowserTab, index: Int) -> List<(Int, Int, Int)> {
-  scale = tab.bounding_box(css(".pail canvas")).width / bucket.width
-  at = bucket.place_of(index)
+  scale = tab.bounding_box(css(".pail canvas")).width / pail_picture.width
+  at = pail_picture.place_of(index)
   [(0.0, 0.0), (-6.5, -6.5)].map(((right, down)) => {
     color = tab.color_at(css(".pail canvas"), (at.x + right) * scale, (at.y + down) * scale)
     (color.r, color.g, color.b)

@@ -30,12 +30,12 @@ pub const dinners: List<Dinner> = [
   fruit_salad,
 ]
 
-// A dinner's place on the menu.
+// A dinner's place on the menu. dinner.stet says how a Recipe, a Dinner and a Meal differ.
 pub type Recipe = Int where 0 <= it < dinners.size
 
 const founders = 48
 
-// Each of the last keeper's meals, with where it went and how many days passed before the next.
+// Each of the last keeper's dinners, with where it went and how many days passed before the next.
 const history: List<(Dinner, Column, Int)> = [
   (omelette, 5, 5),
   (stir_fry, 2, 4),
@@ -52,8 +52,8 @@ pub const opening_day = days_alone + history.sum(((_, _, days)) => days)
 pub fn opening() -> Bin {
   var bin = Bin(soup, founders)
   pass_days(edit bin, days_alone)
-  for (meal, middle, days) in history {
-    bin.serve(meal, middle) catch _ { panic("the opening serves one dinner a night") }
+  for (served, middle, days) in history {
+    bin.serve(served, middle) catch _ { panic("the opening serves one dinner a night") }
     pass_days(edit bin, days)
   }
 

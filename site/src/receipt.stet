@@ -10,11 +10,11 @@ import ./words
 pub type Deed = serving | cure | harvest
 
 // A scrap as it went in. `number` is its place among the bin's scraps.
-data Entry { number: Size, meal: Meal, kind: Kind, served: Mass, spots: List<Spot> }
+data AddedScrap { number: Size, meal: Meal, kind: Kind, served: Mass, spots: List<Spot> }
 
 pub type Receipt {
   pub readonly deed: Deed,
-  entries: List<Entry>,
+  scraps: List<AddedScrap>,
   // Each has its place on the shelf.
   jars: List<(Size, Harvest)>,
 }
@@ -31,10 +31,10 @@ pub fn between(before: Bin, after: Bin) -> Receipt? {
     return none
   }
 
-  var receipt = Receipt { deed, entries: [], jars: [] }
+  var receipt = Receipt { deed, scraps: [], jars: [] }
   for number in before.scraps.size..after.scraps.size {
     scrap = after.scraps[number]
-    receipt.entries.push(Entry {
+    receipt.scraps.push(AddedScrap {
       number,
       meal: after.meals[scrap.meal],
       kind: scrap.kind,
@@ -51,12 +51,12 @@ pub fn between(before: Bin, after: Bin) -> Receipt? {
 }
 
 pub fn Receipt.is_in(self, bin: Bin) -> Bool {
-  @entries.all(entry => entry.is_in(bin))
+  @scraps.all(added => added.is_in(bin))
     and @jars.all(((number, jar)) => bin.jars.get(number) == jar)
 }
 
 // Worms spread a scrap to more pockets, but it keeps its place in each until that's harvested.
-fn Entry.is_in(self, bin: Bin) -> Bool {
+fn AddedScrap.is_in(self, bin: Bin) -> Bool {
   scrap = bin.scraps.get(@number) else return false
   bin.meals[scrap.meal] == @meal
     and scrap.kind == @kind

@@ -77,6 +77,6 @@ test "the same scraps under another name are another dinner" {
 
 test "receipts are counted by their kind" {
   deeds: List<Deed> = [:cure, :serving, :cure]
-  expect counted(deeds.map(deed => Receipt { deed, entries: [], jars: [] }))
+  expect counted(deeds.map(deed => Receipt { deed, scraps: [], jars: [] }))
     == "1 serving and 2 cures"
 }

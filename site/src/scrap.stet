@@ -75,8 +75,8 @@ pub type Scrap {
 
 pub Scrap is Json
 
-// A scrap's line in the books, as proofs see it.
-pub spec data Books {
+// Whose a scrap is and what it has become, as proofs see it.
+pub spec data Tally {
   meal: Int,
   kind: Kind,
   served: Int,
@@ -87,8 +87,8 @@ pub spec data Books {
   water: Int,
 }
 
-pub spec fn Scrap.books(self) -> Books {
-  Books {
+pub spec fn Scrap.tally(self) -> Tally {
+  Tally {
     meal: @meal,
     kind: @kind,
     served: @served,
@@ -102,7 +102,7 @@ pub spec fn Scrap.books(self) -> Books {
 
 // Time runs one way. A scrap stays its own dinner's, nothing turns back into food, and compost, gas
 // and water never turn into anything else.
-pub spec fn Books.can_follow(self, before: Books) -> Bool {
+pub spec fn Tally.can_follow(self, before: Tally) -> Bool {
   @meal == before.meal
     and @kind == before.kind
     and @served == before.served
@@ -115,7 +115,7 @@ pub spec fn Books.can_follow(self, before: Books) -> Bool {
 // Lays a scrap in a layer, with `amounts` of it in the pockets from left to right.
 pub fn Scrap.new(kind: Kind, meal: Size, layer: Size, amounts: [Mass; columns]) -> Scrap {
   claim result.served == amounts.sum() and result.worm == 0
-  claim result.books().food == result.served
+  claim result.tally().food == result.served
   claim result.meal == meal and result.kind == kind
   claim every spot, _ in result.portions { spot.layer == layer }
 
@@ -171,10 +171,10 @@ pub fn Scrap.compost_in(self, tray: Span) -> Mass {
 }
 
 pub fn Scrap.fate(self) -> Fate {
-  spec books = @books()
+  spec tally = @tally()
   claim result.total() == @served
-  claim result.food == books.food and result.worm == books.worm and result.compost == books.compost
-  claim result.gas == books.gas and result.water == books.water
+  claim result.food == tally.food and result.worm == tally.worm and result.compost == tally.compost
+  claim result.gas == tally.gas and result.water == tally.water
 
   food = @harvested_food + @portions.values().sum(portion => portion.firm + portion.soft)
   compost = @harvested_compost + @portions.values().sum(portion => portion.compost)
@@ -206,7 +206,7 @@ fn vapor(kind: Kind, mass: Mass) -> (Mass, Mass) {
 // One tick in a pocket: some of what's firm softens, and microbes rot some of what's soft. Both go
 // faster when the pocket is `warmth` degrees above the room.
 pub fn Scrap.decay(edit self, spot: Spot, warmth: Size) {
-  claim @books().can_follow(old @books()) and @books().worm == old @books().worm
+  claim @tally().can_follow(old @tally()) and @tally().worm == old @tally().worm
 
   portion = @portions.get(spot) else return
   softened = thousandths_of(portion.firm, @kind.pace + @kind.pace * warmth / 20)
@@ -227,7 +227,7 @@ pub fn Scrap.decay(edit self, spot: Spot, warmth: Size) {
 // which is at most `room`.
 pub fn Scrap.digest(edit self, from: Spot, to: Spot, appetite: Mass, room: Mass) -> Mass {
   claim @worm == old @worm + result and result <= room
-  claim @books().can_follow(old @books())
+  claim @tally().can_follow(old @tally())
 
   source = @portions.get(from) else return 0
   bite = min(appetite, source.soft)
@@ -244,7 +244,7 @@ pub fn Scrap.digest(edit self, from: Spot, to: Spot, appetite: Mass, room: Mass)
 
 // A worm drags up to `load` of old compost from one pocket to another.
 pub fn Scrap.carry(edit self, from: Spot, to: Spot, load: Mass) {
-  claim @books() == old @books()
+  claim @tally() == old @tally()
 
   source = @portions.get(from) else return
   moved = min(load, source.compost)
@@ -258,9 +258,9 @@ pub type Exit = breath | harvest
 pub fn Scrap.take_from_worms(edit self, mass: Mass, exit: Exit) {
   require mass <= @worm
   claim @worm == old @worm - mass
-  claim @books() == match exit {
-    :breath => Books { ..old @books(), worm: old @books().worm - mass, gas: old @gas + mass }
-    :harvest => old @books()
+  claim @tally() == match exit {
+    :breath => Tally { ..old @tally(), worm: old @tally().worm - mass, gas: old @gas + mass }
+    :harvest => old @tally()
   }
 
   @worm -= mass
@@ -272,7 +272,7 @@ pub fn Scrap.take_from_worms(edit self, mass: Mass, exit: Exit) {
 
 // Takes out whatever is in a tray.
 pub fn Scrap.empty_tray(edit self, tray: Span) {
-  claim @books() == old @books()
+  claim @tally() == old @tally()
   claim every spot, portion in @portions { (old @portions).get(spot) == portion }
   claim every spot: Spot {
     @portions.has(spot) == (old @portions.has(spot) and not tray.has(spot))
