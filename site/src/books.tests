@@ -1,6 +1,7 @@
-import json
 import test_tabs { BrowserTab, css }
-import ./helpers { open_bin, open_home, pass_ticks, serve, serve_handfuls }
+import ./helpers {
+  harvest_early, open_bin, open_home, pass_ticks, save_elsewhere, serve, serve_handfuls,
+}
 import ./home as homes
 import ./kinds { Kind }
 import ./menu
@@ -33,8 +34,7 @@ test "the totals still add up after a dinner, and a harvest doesn't change them"
   serve(tab)
   totals = figures(tab, ".totals b")
   expect totals[0] == 2638 + 648 and totals[1..].sum() == totals[0]
-  tab.click(css(".tray button"))
-  tab.click("Harvest anyway")
+  harvest_early(tab)
   tab.click("Put it on the shelf")
   expect figures(tab, ".totals b") == totals
 }
@@ -76,7 +76,7 @@ test "each dinner has its own grams in the pail, thrown out and served, and the 
 
   // The picnic and the stir-fry make 23 handfuls, so the roast's three greens go.
   pass_ticks(edit kept, 13)
-  tab.store(:local, "worm-bin", json.encode(kept))
+  save_elsewhere(tab, kept)
   expect newest(tab, 4) == [
     "Stir-fry 11 Mar 400, 0, 0",
     "Melon picnic 8 Mar 250, 0, 0",
@@ -101,12 +101,11 @@ test "a dinner that took two servings has one line in the table, and one on a la
   pass_ticks(edit kept, 8)
   serve_handfuls(edit kept, menu.dinners[1].caddy)
   pass_ticks(edit kept, 32)
-  tab.store(:local, "worm-bin", json.encode(kept))
+  save_elsewhere(tab, kept)
   expect tab.texts(css(".today")) == ["13 Mar morning"]
   kept.harvest()
-  tab.store(:local, "worm-bin", json.encode(kept))
-  tab.click(css(".tray button"))
-  tab.click("Harvest anyway")
+  save_elsewhere(tab, kept)
+  harvest_early(tab)
   names = tab.texts(css("dialog li .name"))
   expect tab.has_text(css("dialog h2"), "Jar 2")
     and names.count(name => name == "Sunday roast 2 Mar") == 1

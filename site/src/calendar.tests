@@ -1,12 +1,13 @@
 import test_tabs { BrowserTab, css, wait }
-import ./helpers { let_days_pass, open_at_width }
+import ./helpers { let_days_pass, open_bin, save_elsewhere }
+import ./home { Home }
 import ./menu
 
 with test_tabs
 
 test "on a narrow touch screen, Pause is in the window, and a tap on it stops a week" {
   width = each(320, 360)
-  tab = open_at_width(width, has_touch: true)
+  tab = open_bin(width: width, has_touch: true)
   tab.tap("Wait a week")
   wait(700ms)
   pause = tab.bounding_box("Pause")
@@ -38,8 +39,8 @@ test "at every width, the date and the buttons for time are apart and wholly in 
   var bin = menu.opening()
   while words.date(bin.day()) != "28 May" { bin.tick() }
   bin.tick()
-  tab = open_at_width(320, has_touch: has_touch)
-  tab.store(:local, "worm-bin", helpers.as_saved(bin))
+  tab = open_bin(width: 320, has_touch: has_touch)
+  save_elsewhere(tab, Home(bin))
   expect tab.texts(css(".today")) == ["28 May afternoon"]
   for width in List.filled_by(24, step => 305 + 5 * step) + [719, 720, 1119, 1120, 1920] {
     tab.resize(width, 700)

@@ -2,7 +2,10 @@ import json
 import test_tabs { BrowserTab, TestColor, css }
 import ./dinner { Dinner }
 import ./grid { Column }
-import ./helpers { color_in_picture, let_days_pass, open_bin, open_home, pass_ticks, repaint }
+import ./helpers {
+  color_in_picture, let_days_pass, open_bin, open_home, pass_ticks, repaint, save_elsewhere,
+  saved_text,
+}
 import ./home as homes { Home }
 import ./kinds { Kind }
 import ./menu
@@ -213,8 +216,8 @@ test "a tab that has missed another's cure catches up, and doesn't tuck in a sec
   tab = open_home(kept)
   pick_pocket(tab, 3)
   expect kept.tuck_in(:paper, Spot { layer: 6, column: 2 })
-  tab.store(:local, "worm-bin", json.encode(kept), is_heard: false)
+  save_elsewhere(tab, kept, is_heard: false)
   tab.click("Tuck in paper")
   expect tab.has_text(css(".toast"), "another tab")
-  expect air(tab) == "81%" and tab.stored(:local, "worm-bin") == json.encode(kept)
+  expect air(tab) == "81%" and saved_text(tab) == json.encode(kept)
 }

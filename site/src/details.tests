@@ -1,5 +1,5 @@
 import test_tabs { BrowserTab, css }
-import ./helpers { color_in_picture, open_bin, point_in_picture, repaint }
+import ./helpers { color_in_picture, harvest_early, open_bin, point_in_picture, repaint }
 import ./home
 import ./kinds { Kind }
 import ./menu
@@ -52,8 +52,7 @@ test "a pocket that's harvested is no longer shown" {
   tab = open_bin()
   click_pocket(tab, Spot { layer: 0, column: 0 })
   expect tab.is_visible("Layer of 1 Feb, pocket 1 of 8")
-  tab.click(css(".tray button"))
-  tab.click("Harvest anyway")
+  harvest_early(tab)
   tab.click("Put it on the shelf")
   repaint()
   expect tab.count(css(".inspector h3")) == 0 and tab.count(css(".key")) == 1

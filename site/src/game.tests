@@ -1,6 +1,9 @@
 import json
 import test_tabs { BrowserTab, css }
-import ./helpers { let_days_pass, open_bin, open_home, pass_ticks, repaint }
+import ./helpers {
+  harvest_early, let_days_pass, open_bin, open_home, pass_ticks, repaint, save_elsewhere,
+  save_text_elsewhere, saved_text,
+}
 import ./dinner
 
 with test_tabs
@@ -8,8 +11,7 @@ with test_tabs
 test "the bin, its date and its jars are still there after a reload" {
   tab = open_bin()
   helpers.serve(tab)
-  tab.click(css(".tray button"))
-  tab.click("Harvest anyway")
+  harvest_early(tab)
   totals = tab.texts(css(".totals"))
   tab.reload()
   expect tab.texts(css(".today")) == ["3 Mar morning"] and tab.texts(css(".totals")) == totals
@@ -30,11 +32,11 @@ test "a second tab follows the first, and both may wait at once without losing a
 test "a saved bin whose books don't balance is refused" {
   var kept = menu.opening()
   kept.tick()
-  honest = helpers.as_saved(kept)
+  honest = json.encode(Home(kept))
   forged = honest.replace(`"served":48000`, `"served":48001`)
   for (text, today) in [(honest, "2 Mar afternoon"), (forged, "2 Mar morning")] {
     tab = open_bin()
-    tab.store(:local, "worm-bin", text)
+    save_text_elsewhere(tab, text)
     tab.reload()
     expect tab.texts(css(".today")) == [today]
     tab.close()
@@ -73,13 +75,12 @@ test "a dinner is saved as it's served, and so is each tick" {
   expect today == ["3 Mar morning"] and tab.texts(css(".today")) == today
 }
 
-// A tab that's frozen, or in the back/forward cache, doesn't hear what another saves.
 test "a tab that missed another's dinner and harvest doesn't save over them" {
   var elsewhere = menu.opening()
   elsewhere.serve(menu.dinners[1], 2)
   _ = elsewhere.harvest()
   tab = open_bin()
-  tab.store(:local, "worm-bin", helpers.as_saved(elsewhere), is_heard: false)
+  save_elsewhere(tab, Home(elsewhere), is_heard: false)
   tab.click("Wait a day")
   let_days_pass(1)
   tab.reload()
@@ -91,13 +92,13 @@ test "whatever the move, a tab that's behind catches up and says so, and can the
   move = each("Wait a day", "Serve 600 g", "Harvest 785 g")
   var elsewhere = menu.opening()
   elsewhere.tick()
-  newest = helpers.as_saved(elsewhere)
+  newest = json.encode(Home(elsewhere))
   tab = open_bin()
-  tab.store(:local, "worm-bin", newest, is_heard: false)
+  save_text_elsewhere(tab, newest, is_heard: false)
   tab.click(move)
   if move.starts_with("Harvest") { tab.click("Harvest anyway") }
   let_days_pass(1)
-  expect tab.stored(:local, "worm-bin") == newest
+  expect saved_text(tab) == newest
   expect tab.texts(css(".today")) == ["2 Mar afternoon"] and tab.count(css(".tag")) == 6
   expect tab.count(css(".toast")) == 1 and tab.has_text(css(".toast"), "another tab")
   expect tab.value("Label it as") == "Sunday roast"
@@ -114,7 +115,7 @@ test "a tab says that it has caught up each time, and tells of an undone move on
   tab.click("Serve 600 g")
   for is_first_time in [true, false] {
     theirs.tick()
-    tab.store(:local, "worm-bin", json.encode(theirs), is_heard: false)
+    save_elsewhere(tab, theirs, is_heard: false)
     tab.click("Wait a day")
     let_days_pass(1)
     expect tab.count(css(".toast")) == 1 and tab.has_text(css(".toast"), "caught up instead")
@@ -132,7 +133,7 @@ test "a dinner that a waiting window saves over is back in its caddy, and its wi
   (first, second) = (open_bin(), open_bin())
   second.type("Label it as", "Birthday supper")
   second.click("Serve 600 g")
-  first.store(:local, "worm-bin", helpers.as_saved(ticked))
+  save_elsewhere(first, Home(ticked))
   let_days_pass(1)
   expect second.value("Label it as") == "Birthday supper" and second.is_visible("Serve 600 g")
   expect second.has_text(css(".toast"), "caught up instead")
@@ -184,7 +185,7 @@ test "a lost dinner doesn't replace one that another window has made up since" {
   tab = open_bin()
   tab.click("Serve 600 g")
   tab.store(:local, "worm-dinner", first_plan, is_heard: each(true, false))
-  tab.store(:local, "worm-bin", helpers.as_saved(ticked))
+  save_elsewhere(tab, Home(ticked))
   repaint()
   expect tab.texts(css(".toast"))
     .any(text => text.contains("That undid 1 serving that you made here."))
@@ -198,13 +199,13 @@ test "one notice tells of a lost cure and a lost dinner, and stays up" {
   helpers.serve(tab)
   tab.click("Wait a day")
   let_days_pass(1)
-  var theirs = json.decode<Home>(tab.stored(:local, "worm-bin") else panic("nothing was saved"))
+  var theirs = json.decode<Home>(saved_text(tab))
   for _ in 0..3 { tab.press_in(css("#life"), "right") }
   tab.click("Tuck in paper")
   tab.type("Label it as", "Birthday supper")
   tab.click("Serve 600 g")
   theirs.tick()
-  tab.store(:local, "worm-bin", json.encode(theirs))
+  save_elsewhere(tab, theirs)
   test_tabs.wait(30s)
 
   expect tab.count(css(".toast")) == 1
@@ -243,8 +244,7 @@ fn play(tab: BrowserTab, move: Move) {
     }
     :cure => tab.click("Tuck in paper")
     :harvest => {
-      tab.click(css(".tray button"))
-      tab.click("Harvest anyway")
+      harvest_early(tab)
       tab.click("Put it on the shelf")
       repaint()
     }
@@ -276,10 +276,10 @@ test "a window tells of just those moves that another has saved over" {
   tab.press_in(css("#life"), "up")
   if not is_house { tab.type("Label it as", "Birthday supper") }
   for move in seen { play(tab, move) }
-  var theirs = json.decode<Home>(tab.stored(:local, "worm-bin") else panic("nothing was saved"))
+  var theirs = json.decode<Home>(saved_text(tab))
   for move in lost { play(tab, move) }
   play_elsewhere(edit theirs, rival)
-  tab.store(:local, "worm-bin", json.encode(theirs), is_heard: is_heard)
+  save_elsewhere(tab, theirs, is_heard: is_heard)
   if not is_heard { tab.click("Wait a day") }
   let_days_pass(1)
 
@@ -290,7 +290,7 @@ test "a window tells of just those moves that another has saved over" {
     expect news.any(text => text.contains(move.name)) == lost.has(move)
   }
 
-  expect tab.stored(:local, "worm-bin") == json.encode(theirs)
+  expect saved_text(tab) == json.encode(theirs)
   expect tab.count(css(".tag")) == theirs.bin.layers.size - theirs.bin.floor
   if not is_house {
     expect tab.value("Label it as")
@@ -329,8 +329,7 @@ test "a harvest that can't be saved still opens its label, and is told of by nam
   tab.set_storage_full(true)
   helpers.serve(tab)
   tab.click("Dismiss")
-  tab.click(css(".tray button"))
-  tab.click("Harvest anyway")
+  harvest_early(tab)
   expect tab.texts(css("dialog h2")) == ["Jar 1: 787 g of compost"]
   expect tab.is_visible("That harvest couldn't be saved.")
 }
@@ -342,9 +341,9 @@ test "each serving, cure and harvest is either saved or said not to be" {
   tab.press_in(css("#life"), "up")
   tab.set_storage_full(is_full)
   for move in Move.all.reversed() {
-    before = tab.stored(:local, "worm-bin")
+    before = saved_text(tab)
     play(tab, move)
-    expect (tab.stored(:local, "worm-bin") == before) == is_full
+    expect (saved_text(tab) == before) == is_full
     expect tab.has_text(css("body"), "couldn't be saved") == is_full
     if tab.count(css("button", text: "Dismiss")) > 0 { tab.click(css("button", text: "Dismiss")) }
     expect test_tabs.becomes_true(10s, () => not tab.has_text(css("body"), "couldn't be saved"))
@@ -354,7 +353,7 @@ test "each serving, cure and harvest is either saved or said not to be" {
 test "a bin in play outlasts a save that can't be read, whether or not the tab hears of it" {
   tab = open_bin()
   helpers.serve(tab)
-  tab.store(:local, "worm-bin", "garbled", is_heard: each(true, false))
+  save_text_elsewhere(tab, "garbled", is_heard: each(true, false))
   helpers.serve(tab)
   tab.reload()
   expect tab.count(css(".tag")) == 8 and tab.texts(css(".today")) == ["4 Mar morning"]
@@ -365,8 +364,8 @@ test "a player whose saved bin can't be read is told so, and its text is kept" {
   tab = open_bin()
   expect not tab.is_visible(news)
   helpers.serve(tab)
-  cut_short = Text((tab.stored(:local, "worm-bin") else panic("nothing was saved")).first_bytes(99))
-  tab.store(:local, "worm-bin", cut_short)
+  cut_short = Text(saved_text(tab).first_bytes(99))
+  save_text_elsewhere(tab, cut_short)
   expect not tab.is_visible(news)
   tab.reload()
   expect tab.is_visible(news)
@@ -381,21 +380,18 @@ test "nothing that was picked before another tab started over is picked again in
   _ = played.harvest()
   tab = open_bin()
   pick = each("the tag", "a pocket", "a jar", "a new jar")
-  if pick != "a new jar" { tab.store(:local, "worm-bin", helpers.as_saved(played)) }
+  if pick != "a new jar" { save_elsewhere(tab, Home(played)) }
   match pick {
     "the tag" => tab.click("2 Mar Sunday roast")
     "a pocket" => tab.press_in(css("#life"), "up")
     "a jar" => tab.click("Read jar 1")
-    else => {
-      tab.click("Harvest 785 g")
-      tab.click("Harvest anyway")
-    }
+    else => harvest_early(tab, grams: 785)
   }
 
   picked = css("dialog[open], .inspector h3")
   expect tab.count(picked) == 1
   for saved in [menu.opening(), played] {
-    tab.store(:local, "worm-bin", helpers.as_saved(saved))
+    save_elsewhere(tab, Home(saved))
     repaint()
     expect tab.count(picked) == 0
   }
@@ -409,7 +405,7 @@ const first_plan =
 
 test "a bin from the first version opens with its dinners, worms, jars and half-made dinner" {
   tab = open_bin()
-  tab.store(:local, "worm-bin", first_save)
+  save_text_elsewhere(tab, first_save)
   tab.store(:local, "worm-dinner", first_plan)
   tab.reload()
   expect tab.texts(css(".today")) == ["3 Mar morning"]

@@ -12,28 +12,39 @@ import ./kinds { Kind }
 import ./menu { Recipe }
 import ./picture/strata { Point }
 
-// Few frames and no gliding keep the tests quick, and their pictures exact.
-pub fn open_bin() -> BrowserTab {
-  tab = open_blank_tab()
-  tab.set_reduced_motion(true)
-  tab.visit("/")
-  tab.set_frame_rate(2)
-  tab
-}
-
-// The window has this size from the start, since the picture is sized as it's first painted.
-pub fn open_at_width(width: Int, pixel_ratio: F64 = 1.0, has_touch: Bool = false) -> BrowserTab {
+// Few frames and no gliding keep the tests quick, and their pictures exact. A window that's given a
+// `width` has it from the start, since the picture is sized as it's first painted.
+pub fn open_bin(width: Int? = none, pixel_ratio: F64 = 1.0, has_touch: Bool = false) -> BrowserTab {
   tab = open_blank_tab()
   if has_touch { tab.add_touch_screen() }
   tab.set_reduced_motion(true)
-  tab.resize(width, 700, pixel_ratio: pixel_ratio)
+  if width is some(pixels) { tab.resize(pixels, 700, pixel_ratio: pixel_ratio) }
   tab.visit("/")
   tab.set_frame_rate(2)
   tab
 }
 
-// What the page saves for this bin, in free play.
-pub fn as_saved(bin: Bin) -> Text { json.encode(Home(bin)) }
+pub fn open_home(home: Home) -> BrowserTab {
+  tab = open_bin()
+  save_elsewhere(tab, home)
+  tab
+}
+
+const game_key = "worm-bin"
+
+// Saves a game as another tab would. A tab that's frozen, or in the back/forward cache, doesn't
+// hear of that.
+pub fn save_elsewhere(tab: BrowserTab, home: Home, is_heard: Bool = true) {
+  save_text_elsewhere(tab, json.encode(home), is_heard: is_heard)
+}
+
+pub fn save_text_elsewhere(tab: BrowserTab, text: Str, is_heard: Bool = true) {
+  tab.store(:local, game_key, text, is_heard: is_heard)
+}
+
+pub fn saved_text(tab: BrowserTab) -> Text {
+  tab.stored(:local, game_key) else panic("nothing was saved")
+}
 
 pub fn let_days_pass(days: Int) { wait(1200ms * days + 100ms) }
 
@@ -79,10 +90,11 @@ pub fn foresee_dinner(bin: Bin, dinner: Dinner, middle: Column) -> Forecast? {
   forecast.foresee(Home(bin), Caddy(none, dinner), middle)
 }
 
-pub fn open_home(home: Home) -> BrowserTab {
-  tab = open_bin()
-  tab.store(:local, "worm-bin", json.encode(home))
-  tab
+// Harvests a tray that has fewer than three stars, which leaves the jar's label open. With `grams`,
+// the button has to offer just that much.
+pub fn harvest_early(tab: BrowserTab, grams: Int? = none) {
+  tab.click(if grams is some(weight) { "Harvest {weight} g" } else { css(".tray button") })
+  tab.click("Harvest anyway")
 }
 
 pub fn keep_house(tab: BrowserTab, first: Str) {

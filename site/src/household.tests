@@ -1,6 +1,7 @@
-import json
 import test_tabs { BrowserTab, css, role }
-import ./helpers { add_handfuls, let_days_pass, open_home, pass_ticks, repaint, serve_handfuls }
+import ./helpers {
+  add_handfuls, let_days_pass, open_home, pass_ticks, repaint, save_elsewhere, serve_handfuls,
+}
 
 with test_tabs
 
@@ -75,7 +76,7 @@ test "the notice comes down when time goes on, the bin is replaced or another ta
       var elsewhere = home.start(0)
       pass_ticks(edit elsewhere, 23)
       serve_handfuls(edit elsewhere, [:bread])
-      tab.store(:local, "worm-bin", json.encode(elsewhere))
+      save_elsewhere(tab, elsewhere)
     }
   }
 

@@ -1,6 +1,7 @@
 import test_tabs { BrowserTab, css }
 import ./bin { ticks_per_day }
-import ./helpers { open_bin, repaint }
+import ./helpers { harvest_early, open_bin, open_home, repaint, save_elsewhere }
+import ./home { Home }
 import ./menu
 
 with test_tabs
@@ -15,10 +16,8 @@ fn fill_three_jars() -> BrowserTab {
     for _ in 0..3 * ticks_per_day { played.tick() }
   }
 
-  tab = open_bin()
-  tab.store(:local, "worm-bin", helpers.as_saved(played))
-  tab.click("Harvest 220 g")
-  tab.click("Harvest anyway")
+  tab = open_home(Home(played))
+  harvest_early(tab, grams: 220)
   tab
 }
 
@@ -79,14 +78,12 @@ test "each jar on the sill has its own sticker, and opens its own label" {
 test "a label that was open when another tab started over doesn't come back with the next jar" {
   set_time_limit(120s)
   tab = open_bin()
-  tab.click("Harvest 785 g")
-  tab.click("Harvest anyway")
+  harvest_early(tab, grams: 785)
   tab.press("escape")
   repaint()
   tab.click("Read jar 1")
-  tab.store(:local, "worm-bin", helpers.as_saved(menu.opening()))
+  save_elsewhere(tab, Home(menu.opening()))
   repaint()
-  tab.click("Harvest 785 g")
-  tab.click("Harvest anyway")
+  harvest_early(tab, grams: 785)
   expect read_label(tab) == first_label
 }

@@ -1,6 +1,9 @@
 import json
 import test_tabs { BrowserTab, css }
-import ./helpers { add_handfuls, let_days_pass, open_bin, open_home, point_in_picture, serve }
+import ./helpers {
+  add_handfuls, let_days_pass, open_bin, open_home, point_in_picture, save_elsewhere, saved_text,
+  serve,
+}
 import ./home
 
 with test_tabs
@@ -188,19 +191,9 @@ test "the forecast warns of a dinner that would overheat last night's, and its c
   expect tab.texts(css(".outlook .verdict.good")) == ["This layer would stay cool, sweet and airy."]
 }
 
-fn open_on_phone() -> BrowserTab {
-  tab = test_tabs.open_blank_tab()
-  tab.add_touch_screen()
-  tab.set_reduced_motion(true)
-  tab.visit("/")
-  tab.set_frame_rate(2)
-  tab.resize(360, 700)
-  tab
-}
-
 // The browser cancels a touch once it takes it for a scroll.
 test "scrolling with a finger from above the bin doesn't move the heap" {
-  tab = open_on_phone()
+  tab = open_bin(width: 360, has_touch: true)
   tab.type("Where to heap it", "7")
   tab.finger_down(css("#life"), 30.0, 90.0)
   tab.cancel_touch()
@@ -209,7 +202,7 @@ test "scrolling with a finger from above the bin doesn't move the heap" {
 
 test "a touch anywhere on the bin takes effect if it's finished, and not if it's canceled" {
   set_time_limit(120s)
-  tab = open_on_phone()
+  tab = open_bin(width: 360, has_touch: true)
   for y in [20.0, 90.0, 200.0, 300.0] {
     tab.type("Where to heap it", "7")
     picked = css(".inspector h3")
@@ -259,9 +252,9 @@ test "a tab that missed a serving can't put the same handfuls in its caddy or it
   elsewhere.pick(:coffee)
   tab = open_home(elsewhere)
   helpers.serve_handfuls(edit elsewhere, [:bread])
-  tab.store(:local, "worm-bin", json.encode(elsewhere), is_heard: false)
+  save_elsewhere(tab, elsewhere, is_heard: false)
   tab.click(move)
-  expect tab.stored(:local, "worm-bin") == json.encode(elsewhere)
+  expect saved_text(tab) == json.encode(elsewhere)
   expect tab.has_text(css(".toast"), "another tab") and tab.is_disabled("More bread")
 }
 

@@ -1,6 +1,9 @@
 import json
 import test_tabs { BrowserTab, css }
-import ./helpers { house_nearly_won, keep_house, let_days_pass, open_bin, open_home, repaint }
+import ./helpers {
+  harvest_early, house_nearly_won, keep_house, let_days_pass, open_bin, open_home, repaint,
+  save_elsewhere, start_free_play,
+}
 import ./score { Bests, Score }
 import ./home
 
@@ -31,10 +34,7 @@ test "a new bin can go back to free play" {
   tab = open_bin()
   keep_house(tab, "Pizza night")
   tab.click("More bread")
-  tab.click("Start a new bin")
-  tab.click("Free play")
-  repaint()
-  tab.click("Start over")
+  start_free_play(tab)
   expect tab.value("Label it as") == "Sunday roast" and tab.is_visible("Serve 600 g")
 }
 
@@ -47,10 +47,7 @@ fn read_bests(tab: BrowserTab) -> List<Text> {
 }
 
 // The winning jar has two stars, as did the two before it.
-fn win(tab: BrowserTab) {
-  tab.click(css(".tray button"))
-  tab.click("Harvest anyway")
-}
+fn win(tab: BrowserTab) { harvest_early(tab) }
 
 const first_win = "Best: 3 stars missed, 700 g thrown out, 85 days"
 
@@ -155,7 +152,7 @@ test "every best that has been shown is saved by the next move that is, whatever
     "a day" => tab.click("Wait a day")
     "a handful" => tab.click("More citrus")
     "a new bin" => keep_house(tab, "Pizza night")
-    else => tab.store(:local, "worm-bin", json.encode(home.start(5)))
+    else => save_elsewhere(tab, home.start(5))
   }
 
   test_tabs.wait(400ms)

@@ -94,8 +94,8 @@ fn wipe(pen: Pen, pixels: Int) {
   scale = F64(pixels) / strata.width
   height = (strata.height * scale).round()
 
-  // A new canvas is 300 by 150, and in a window 320 px wide the picture is 300 wide too. So a canvas
-  // with the right width may never have been sized.
+  // A new canvas is 300 by 150, and in a window 320 px wide the picture is 300 wide too. So a
+  // canvas with the right width may never have been sized.
   if pen.canvas.width != pixels or F64(pen.canvas.height) != height {
     pen.canvas.width = pixels
     pen.canvas.height = height

@@ -1,6 +1,6 @@
 import test_tabs { BrowserTab, css }
 import ./grid { Spot }
-import ./helpers { color_in_picture, let_days_pass, open_at_width, open_bin, repaint, serve }
+import ./helpers { color_in_picture, let_days_pass, open_bin, repaint, serve }
 import ./menu
 import ./picture/crawler as crawlers { place_of }
 import ./picture/strata { Point }
@@ -53,7 +53,7 @@ test "a pocket that turns sour is marked, and shows through the acid lens, but n
 test "a narrow window shows the bin down to its legs, and a click on the lowest layer picks it" {
   set_time_limit(120s)
   shown = Strata(menu.opening().survey())
-  tab = open_at_width(each(320, 319, 321, 335))
+  tab = open_bin(width: each(320, 319, 321, 335))
   repaint()
   leg = color_in_picture(tab, "#soil", Point { x: 46.0, y: 730.0 })
   expect (leg.r, leg.g, leg.b) == (0x6f, 0x46, 0x23)
@@ -91,7 +91,7 @@ fn expect_true_proportions(tab: BrowserTab) {
 test "the picture keeps its proportions, whatever size the window has at first or is given later" {
   set_time_limit(120s)
   (width, ratio) = each((320, 1.0), (320, 3.0), (420, 0.75), (720, 1.25), (1120, 0.5), (2560, 4.0))
-  tab = open_at_width(width, pixel_ratio: ratio)
+  tab = open_bin(width: width, pixel_ratio: ratio)
   expect_true_proportions(tab)
   for later in [320, 321, 390, 719, 720, 1119, 1120, 1920] {
     tab.resize(later, 700, pixel_ratio: ratio)

@@ -1,6 +1,6 @@
 import ./dinner { Dinner }
 import ./grid { Column }
-import ./helpers { pass_ticks }
+import ./helpers { pass_ticks, serve }
 import ./home as homes { Home }
 import ./kinds { Kind }
 import ./menu { Recipe }

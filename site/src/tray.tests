@@ -1,7 +1,7 @@
 import test_tabs { BrowserTab, css }
 import ./bin { Bin }
-import ./helpers { coax_everyone_up, let_days_pass, open_bin, repaint }
-import ./home
+import ./helpers { coax_everyone_up, harvest_early, let_days_pass, open_bin, open_home, repaint }
+import ./home { Home }
 import ./menu
 
 with test_tabs
@@ -33,8 +33,7 @@ test "an early harvest asks first, and then reports just who was left in the tra
 // The tray has 266.618, 199.667, 183.393, 130.959 and 4.792 g. Rounded one by one, they'd make 786.
 test "the lines of a label add up to its heading" {
   tab = open_bin()
-  tab.click("Harvest 785 g")
-  tab.click("Harvest anyway")
+  harvest_early(tab, grams: 785)
   expect tab.texts(css("dialog h2")) == ["Jar 1: 785 g of compost"]
   expect tab.texts(css("dialog .weight")) == ["266 g", "200 g", "183 g", "131 g", "5 g"]
 }
@@ -46,12 +45,6 @@ test "time stops while the question is open, and the tray stays if the answer is
   let_days_pass(2)
   tab.click("Leave it")
   expect tab.texts(css(".today")) == ["2 Mar morning"] and tab.count(css(".tag")) == 6
-}
-
-fn open_saved(saved: Bin) -> BrowserTab {
-  tab = open_bin()
-  tab.store(:local, "worm-bin", helpers.as_saved(saved))
-  tab
 }
 
 // Plays games with a dinner every few days, until the bottom tray is as wanted.
@@ -73,14 +66,13 @@ fn play_until(is_wanted: fn(Harvest) -> Bool) -> Bin {
 }
 
 fn expect_question(saved: Bin, detail: Str) {
-  tab = open_saved(saved)
+  tab = open_home(Home(saved))
   tab.click(css(".tray button"))
   expect tab.is_visible("Harvest this tray already?") and tab.is_visible(detail)
   tab.click("Leave it")
   expect tab.count(css(".sill button")) == saved.jars.size
   repaint()
-  tab.click(css(".tray button"))
-  tab.click("Harvest anyway")
+  harvest_early(tab)
   expect tab.texts(css(".census .stars")) == ["★★☆"]
   expect tab.count(css(".sill button")) == saved.jars.size + 1
 }
@@ -111,7 +103,7 @@ test "a yes to one tray doesn't harvest the next, if another tab takes the first
     for _ in 0..4 { saved.tick() }
   }
 
-  first = open_saved(saved)
+  first = open_home(Home(saved))
   second = open_bin()
   for tab in [first, second] { tab.click(css(".tray button")) }
   second.click("Harvest anyway")

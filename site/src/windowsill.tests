@@ -2,7 +2,8 @@ import json
 import test_tabs { BrowserTab, css, role }
 import ./bin { Bin }
 import ./harvest { Harvest, Share }
-import ./helpers { open_bin }
+import ./helpers { harvest_early, open_bin, open_home, save_text_elsewhere }
+import ./home { Home }
 import ./menu
 
 with test_tabs
@@ -11,8 +12,7 @@ test "a harvested jar stands on the sill, feeds the tomato, and can be read agai
   compost = menu.opening().survey().pockets[..32].sum(pocket => pocket.compost())
   tab = open_bin()
   expect tab.texts(css(".progress b")) == ["0 g of 3,000 g"] and tab.count(css(".sill button")) == 0
-  tab.click(css(".tray button"))
-  tab.click("Harvest anyway")
+  harvest_early(tab)
   label = tab.texts(css("dialog li"))
   tab.press("escape")
 
@@ -42,8 +42,7 @@ fn nearly_won() -> Bin {
 
 test "the jar that brings the compost to three kilos ripens the tomatoes" {
   played = nearly_won()
-  tab = open_bin()
-  tab.store(:local, "worm-bin", helpers.as_saved(played))
+  tab = open_home(Home(played))
   expect tab.is_visible(role(:img, "A tomato plant with green fruit"))
   tab.click(css(".tray .primary"))
   news = "The tomatoes are ripe! It took {played.day() - 29} days"
@@ -67,8 +66,8 @@ fn open_with_jars(milligrams: [Size]) -> BrowserTab {
   })
 
   tab = open_bin()
-  saved = helpers.as_saved(menu.opening()).replace(`"jars":[]`, "\"jars\":{json.encode(jars)}")
-  tab.store(:local, "worm-bin", saved)
+  saved = json.encode(Home(menu.opening())).replace(`"jars":[]`, "\"jars\":{json.encode(jars)}")
+  save_text_elsewhere(tab, saved)
   tab
 }
 

@@ -1,4 +1,5 @@
-// Draws the caddy, which looks like a bowl over the bin, along with the heap that it would make, and scraps as they fall.
+// Draws the caddy, which looks like a bowl over the bin, along with the heap that it would make,
+// and scraps as they fall.
 import browser
 import math { pi, tau }
 import ../grid { Column }
