@@ -1,6 +1,5 @@
 import ./dinner { Dinner }
-import ./helpers { pass_ticks, serve_handfuls }
-import ./home as homes
+import ./helpers { new_house, pass_ticks, serve_handfuls }
 import ./kinds { Kind }
 import ./menu
 
@@ -22,7 +21,7 @@ test "a player who does just as advised gets a three-star harvest" {
 
 test "the last cocoon hatches in the day before the date that's given" {
   var bin = menu.opening()
-  bin.serve(menu.dinners[0], 2)
+  bin.serve(menu.roast, 2)
   for _ in 0..5 { pass_day(edit bin) }
   day = last_hatching(bin) else panic("there are no cocoons")
   while bin.day() < day {
@@ -39,10 +38,10 @@ test "a lone tray, a bad pocket and an empty bin each get their own advice" {
   expect advice_for(bin) == "Upstairs is still empty. Serve 3 more dinners to start filling it."
 
   bin = menu.opening()
-  bin.serve(menu.dinners[8], 2)
+  bin.serve(menu.fruit_salad, 2)
   for _ in 0..3 { pass_day(edit bin) }
   expect advice_for(bin).starts_with("Worms shun")
-  expect advice_for(Bin(menu.dinners[0], 0)).starts_with("No worms are left")
+  expect advice_for(Bin(menu.roast, 0)).starts_with("No worms are left")
 }
 
 test "all through a game, what the advice says about the bin is true" {
@@ -70,10 +69,10 @@ test "all through a game, what the advice says about the bin is true" {
 }
 
 test "with a lone tray and an empty pail, the advice is to wait for the next dinner" {
-  var kept = homes.start(0)
+  var kept = new_house(menu.roast)
   kept.harvest()
   expect advise(kept, kept.bin.survey()).contains("Serve 3 more times")
-  serve_handfuls(edit kept, menu.dinners[0].caddy)
+  serve_handfuls(edit kept, menu.roast.caddy)
   pass_ticks(edit kept, ticks_per_day)
   expect kept.is_pail_empty()
     and advise(kept, kept.bin.survey())
@@ -82,7 +81,7 @@ test "with a lone tray and an empty pail, the advice is to wait for the next din
 
 test "however the pail is emptied, the advice never says to serve from it then" {
   (ticks_apart, is_hasty) = (each(5, 12, 23), each(true, false))
-  var kept = homes.start(each(0, 2)), times_empty = 0
+  var kept = new_house(each(menu.roast, menu.picnic)), times_empty = 0
   for tick in 0..160 {
     waiting = kept.house?.pail.waiting.map(item => item.kind) else []
     if waiting.is_empty() {
@@ -105,9 +104,9 @@ const shunned = "Worms shun a bad pocket, so its food is rotting uneaten."
 
 test "the advice about a bad pocket names just the cures that it would take" {
   (dinner, middle, expected) = each(
-    (menu.dinners[8], 2, "Pick one that's airless, and tuck in paper."),
-    (menu.dinners[7], 2, "Pick one that's sour, and tuck in eggshell."),
-    (menu.dinners[6], 2, "Give it time to recover."),
+    (menu.fruit_salad, 2, "Pick one that's airless, and tuck in paper."),
+    (menu.lemon_tart, 2, "Pick one that's sour, and tuck in eggshell."),
+    (menu.breakfast, 2, "Give it time to recover."),
     (
       Dinner { name: "Melons", caddy: List.filled(16, Kind.melon) },
       0,
@@ -123,8 +122,8 @@ test "the advice about a bad pocket names just the cures that it would take" {
 test "in a house, the advice about a bad pocket names just the cures that can be tucked in" {
   set_time_limit(120s)
   var heard = Set<Text>()
-  for first in [2, 4, 7] {
-    var kept = homes.start(first)
+  for first in [menu.picnic, menu.omelette, menu.lemon_tart] {
+    var kept = new_house(first)
     for tick in 0..160 {
       rest = kept.house?.pail.waiting.map(item => item.kind) else []
       if tick % 12 == 0 and kept.bin.room() > 0 {

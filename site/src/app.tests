@@ -1,6 +1,6 @@
 import test_tabs { css, open_tab, wait }
-import ./helpers { open_bin, serve }
-import ./home
+import ./helpers { new_house, open_bin, serve }
+import ./menu
 
 with test_tabs
 
@@ -54,7 +54,7 @@ test "random clicks, typing and reloads break nothing" {
 
 test "random clicks break nothing in a house whose pail is about to overflow" {
   set_time_limit(120s)
-  var kept = home.start(0)
+  var kept = new_house(menu.roast)
   helpers.pass_ticks(edit kept, 23)
   helpers.open_home(kept).run_random_steps(60)
 }

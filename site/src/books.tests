@@ -1,8 +1,8 @@
 import test_tabs { BrowserTab, css }
 import ./helpers {
-  harvest_early, open_bin, open_home, pass_ticks, save_elsewhere, serve, serve_handfuls,
+  free_play, harvest_early, new_house, open_bin, open_home, pass_ticks, save_elsewhere, serve,
+  serve_handfuls,
 }
-import ./home as homes
 import ./kinds { Kind }
 import ./menu
 
@@ -60,7 +60,7 @@ fn newest(tab: BrowserTab, count: Size) -> List<Text> {
 test "a dinner is listed as soon as it's cooked, and free play has no pail" {
   set_time_limit(120s)
   expect not open_bin().has_text(css(".books"), "pail")
-  tab = open_home(homes.start(0))
+  tab = open_home(new_house(menu.roast))
   expect tab.texts(css(".books th"))[..5]
     == ["Dinner", "Date", "In the pail", "Thrown out", "Served"]
   expect newest(tab, 2) == ["Sunday roast 2 Mar 600, 0, 0", "Potato soup 27 Feb 0, 0, 398"]
@@ -68,7 +68,7 @@ test "a dinner is listed as soon as it's cooked, and free play has no pail" {
 }
 
 test "each dinner has its own grams in the pail, thrown out and served, and the totals add them up" {
-  var kept = homes.start(0)
+  var kept = new_house(menu.roast)
   pass_ticks(edit kept, 23)
   serve_handfuls(edit kept, List.filled(9, Kind.peelings))
   tab = open_home(kept)
@@ -90,7 +90,7 @@ test "each dinner has its own grams in the pail, thrown out and served, and the 
 
 test "a dinner that took two servings has one line in the table, and one on a label" {
   set_time_limit(120s)
-  var kept = homes.start(0)
+  var kept = new_house(menu.roast)
   serve_handfuls(edit kept, List.filled(7, Kind.peelings))
   pass_ticks(edit kept, 4)
   serve_handfuls(edit kept, [:greens, :greens, :greens, :bread, :coffee])
@@ -99,7 +99,7 @@ test "a dinner that took two servings has one line in the table, and one on a la
   expect newest(tab, 2) == ["Sunday roast 2 Mar 0, 0, 696", "Potato soup 27 Feb 0, 0, 398"]
 
   pass_ticks(edit kept, 8)
-  serve_handfuls(edit kept, menu.dinners[1].caddy)
+  serve_handfuls(edit kept, menu.soup.caddy)
   pass_ticks(edit kept, 32)
   save_elsewhere(tab, kept)
   expect tab.texts(css(".today")) == ["13 Mar morning"]
@@ -116,7 +116,7 @@ test "a dinner that took two servings has one line in the table, and one on a la
 
 test "on a phone a dinner takes three lines, and no figure runs into the next" {
   set_time_limit(120s)
-  var kept = homes.start(each(some(0), none))
+  var kept = each(new_house(menu.roast), free_play())
   if kept.house is none {
     kept.serve(dinner.Dinner { name: "W".repeat(40), caddy: List.filled(16, Kind.peelings) }, 2)
   } else {
@@ -140,7 +140,7 @@ test "on a phone a dinner takes three lines, and no figure runs into the next" {
 
 test "on a tablet or a small laptop, every heading and figure shows without scrolling sideways" {
   set_time_limit(120s)
-  var kept = if each(true, false) { helpers.house_nearly_won(0) } else { homes.start(none) }
+  var kept = if each(true, false) { helpers.house_nearly_won(menu.roast) } else { free_play() }
   if kept.house is none {
     kept.serve(dinner.Dinner { name: "W".repeat(40), caddy: List.filled(30, Kind.peelings) }, 2)
   }
@@ -184,7 +184,7 @@ test "a click on a heading sorts by that column, and a second click reverses it"
 
 test "each column of figures sorts by the figures that it shows" {
   set_time_limit(120s)
-  var kept = homes.start(0)
+  var kept = new_house(menu.roast)
   pass_ticks(edit kept, 36)
   tab = open_home(kept)
   for heading in [

@@ -1,6 +1,5 @@
 import test_tabs { BrowserTab, css }
-import ./helpers { color_in_picture, harvest_early, open_bin, point_in_picture, repaint }
-import ./home
+import ./helpers { color_in_picture, harvest_early, new_house, open_bin, point_in_picture, repaint }
 import ./kinds { Kind }
 import ./menu
 import ./picture/soil
@@ -90,7 +89,7 @@ fn sparks_seen(tab: BrowserTab, spot: Spot) -> Int {
 
 test "a mixed layer's tag has the day it was served, and names its dinners, each of which can be followed" {
   set_time_limit(120s)
-  var kept = home.start(0)
+  var kept = new_house(menu.roast)
   helpers.pass_ticks(edit kept, 23)
   helpers.serve_handfuls(edit kept, List.filled(9, Kind.peelings))
   tab = helpers.open_home(kept)
@@ -123,7 +122,7 @@ fn bright_points(tab: BrowserTab, shown: Strata, spot: Spot) -> Int {
 }
 
 test "a dinner that's served in two goes has two tags, and only the one that's picked is pressed" {
-  var kept = home.start(0)
+  var kept = new_house(menu.roast)
   for kind in [Kind.peelings, :greens] {
     helpers.serve_handfuls(edit kept, [kind])
     helpers.pass_ticks(edit kept, 4)

@@ -1,6 +1,6 @@
 import ./dinner { Dinner }
 import ./grid { Spot }
-import ./helpers { foresee_dinner }
+import ./helpers { foresee_dinner, new_house }
 import ./kinds { Kind }
 import ./menu
 
@@ -100,11 +100,10 @@ test "a forecast is all clear just when the dinner would spoil no pocket, in any
 }
 
 test "a caddy of several dinners is forecast exactly, though the household goes on cooking" {
-  var kept = home.start(each(0, 5, 7)), seen = List<Climate>()
+  var kept = new_house(each(menu.roast, menu.pizza, menu.lemon_tart)), seen = List<Climate>()
   for _ in 0..6 * ticks_per_day { kept.tick() }
   for kind in Kind.all.flat_map(kind => List.filled(7, kind)) { kept.pick(kind) }
-  worst =
-    foresee(kept, Caddy(kept.house, menu.dinners[0]), 6)?.worst else panic("the caddy was refused")
+  worst = foresee(kept, Caddy(kept.house, menu.roast), 6)?.worst else panic("the caddy was refused")
   kept.serve_caddy(6)
   for _ in 0..24 * ticks_per_day {
     seen.extend(kept.bin.survey().climates[6 * columns..])

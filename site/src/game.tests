@@ -1,8 +1,8 @@
 import json
 import test_tabs { BrowserTab, css }
 import ./helpers {
-  harvest_early, let_days_pass, open_bin, open_home, pass_ticks, repaint, save_elsewhere,
-  save_text_elsewhere, saved_text,
+  free_play, harvest_early, let_days_pass, new_house, open_bin, open_home, pass_ticks, recipe_for,
+  repaint, save_elsewhere, save_text_elsewhere, saved_text,
 }
 import ./dinner
 
@@ -77,7 +77,7 @@ test "a dinner is saved as it's served, and so is each tick" {
 
 test "a tab that missed another's dinner and harvest doesn't save over them" {
   var elsewhere = menu.opening()
-  elsewhere.serve(menu.dinners[1], 2)
+  elsewhere.serve(menu.soup, 2)
   _ = elsewhere.harvest()
   tab = open_bin()
   save_elsewhere(tab, Home(elsewhere), is_heard: false)
@@ -110,7 +110,7 @@ test "whatever the move, a tab that's behind catches up and says so, and can the
 
 test "a tab says that it has caught up each time, and tells of an undone move only once" {
   set_time_limit(120s)
-  var theirs = homes.start(none)
+  var theirs = free_play()
   tab = open_bin()
   tab.click("Serve 600 g")
   for is_first_time in [true, false] {
@@ -142,7 +142,8 @@ test "a dinner that a waiting window saves over is back in its caddy, and its wi
   }
 
   second.reload()
-  expect second.count(css(".tag")) == 6 and second.value("From the menu") == "0"
+  expect second.count(css(".tag")) == 6
+    and second.value("From the menu") == "{recipe_for(menu.roast)}"
   helpers.serve(second)
   expect first.texts(css(".tag"))[0] == "2 Mar Birthday supper"
 }
@@ -222,7 +223,7 @@ type Rival = tick | serving | harvest
 
 // On 5 Mar, with an airless pocket at the top left. A house has greens in its caddy.
 fn ready_for_any_move(is_house: Bool) -> Home {
-  var kept = homes.start(if is_house { 2 } else { none })
+  var kept = if is_house { new_house(menu.picnic) } else { free_play() }
   melons = dinner.Dinner { name: "Melons", caddy: List.filled(4, Kind.melon) }
   if is_house {
     for kind in melons.caddy { kept.pick(kind) }
@@ -257,7 +258,7 @@ fn play_elsewhere(edit kept: Home, rival: Rival) {
   if rival == :harvest and kept.bin.can_harvest() { kept.harvest() }
   if rival != :serving or kept.bin.refusal(1) is not none { return }
   if kept.house is none {
-    kept.serve(menu.dinners[0], 2)
+    kept.serve(menu.roast, 2)
   } else {
     kept.put_back(:greens)
     helpers.serve_handfuls(edit kept, [:peelings])
@@ -376,7 +377,7 @@ test "a player whose saved bin can't be read is told so, and its text is kept" {
 test "nothing that was picked before another tab started over is picked again in the new bin" {
   set_time_limit(120s)
   var played = menu.opening()
-  played.serve(menu.dinners[0], 2)
+  played.serve(menu.roast, 2)
   _ = played.harvest()
   tab = open_bin()
   pick = each("the tag", "a pocket", "a jar", "a new jar")

@@ -76,6 +76,14 @@ pub fn coax_everyone_up(tab: BrowserTab) {
   }
 }
 
+pub fn recipe_for(dinner: Dinner) -> Recipe {
+  menu.dinners.find(dinner) else panic("that isn't on the menu")
+}
+
+pub fn new_house(first: Dinner) -> Home { homes.start(recipe_for(first)) }
+
+pub fn free_play() -> Home { homes.start(none) }
+
 pub fn pass_ticks(edit home: Home, ticks: Int) {
   for _ in 0..ticks { home.tick() }
 }
@@ -116,8 +124,8 @@ pub fn add_handfuls(tab: BrowserTab, count: Int, kind: Kind) {
 }
 
 // Keeps house with a serving every four days, until the next harvest would ripen the tomatoes.
-pub fn house_nearly_won(first: Recipe) -> Home {
-  var kept = homes.start(first)
+pub fn house_nearly_won(first: Dinner) -> Home {
+  var kept = new_house(first)
   for day in 0..200 {
     tray = kept.bin.bottom_tray()
     if kept.bin.can_harvest() and (tray.stars() == 3 or kept.bin.room() == 0) {
@@ -141,7 +149,7 @@ pub fn house_nearly_won(first: Recipe) -> Home {
 // Keeps house with the roast first, serves 9 peelings at the stop on the night of 7 Mar, and waits
 // until the night of 11 Mar.
 pub fn play_past_an_overflow() -> BrowserTab {
-  tab = open_home(homes.start(0))
+  tab = open_home(new_house(menu.roast))
   tab.click("Wait a week")
   let_days_pass(6)
   add_handfuls(tab, 9, :peelings)

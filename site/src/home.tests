@@ -1,11 +1,14 @@
 import codec
 import sha256
 import ./bin { Layer, Refusal }
-import ./helpers { pass_ticks, serve_handfuls }
+import ./helpers { free_play, new_house, pass_ticks, recipe_for, serve_handfuls }
 import ./noise
 
-const roast = 6
-const soup = 7
+// A house's meals come after the last keeper's six. These are the first two when the roast is
+// first.
+const first_meal = 6
+const roast_meal = first_meal
+const soup_meal = first_meal + 1
 
 fn pail_of(home: Home) -> Pail { home.house?.pail else panic("this is free play") }
 
@@ -27,35 +30,36 @@ fn wait_for_stop(edit home: Home) -> Int {
 fn night_of_march(date: Int) -> Int { (menu.opening_day + date - 2) * 4 + 3 }
 
 test "both games open on the same bin, and keeping house has its first dinner in the pail" {
-  (free, home) = (start(none), start(0))
+  (free, home) = (free_play(), new_house(menu.roast))
   expect free.bin == menu.opening() and free.house is none
   expect home.bin.scraps == free.bin.scraps and home.bin.residents == free.bin.residents
-  expect pail_of(home).waiting.map(item => item.kind) == menu.dinners[0].caddy
-  expect grams_of(home, roast) == (0, 600, 0) and pail_of(home).caddy == []
+  expect pail_of(home).waiting.map(item => item.kind) == menu.roast.caddy
+  expect grams_of(home, roast_meal) == (0, 600, 0) and pail_of(home).caddy == []
 }
 
 test "a caddy that isn't served shrinks with the overflow" {
-  var home = start(0)
+  var home = new_house(menu.roast)
   expect wait_for_stop(edit home) == night_of_march(7) and pail_of(home).waiting.size == 19
-  expect home.next_overflow() == List.filled(4, Handful { meal: roast, kind: :peelings })
+  expect home.next_overflow() == List.filled(4, Handful { meal: roast_meal, kind: :peelings })
   for _ in 0..12 { home.pick(:peelings) }
   home.tick()
   expect pail_of(home).waiting.size == 20 and pail_of(home).caddy == List.filled(8, Kind.peelings)
-  expect grams_of(home, roast) == (0, 400, 200)
+  expect grams_of(home, roast_meal) == (0, 400, 200)
 }
 
 test "nine peelings make one layer of two dinners, and the older has the bedding" {
-  var home = start(0)
+  var home = new_house(menu.roast)
   _ = wait_for_stop(edit home)
   serve_handfuls(edit home, List.filled(9, Kind.peelings))
-  expect home.bin.layers[6..] == [Layer { day: menu.opening_day + 5, meals: [roast, soup] }]
-  expect grams_of(home, roast) == (398, 250, 0) and grams_of(home, soup) == (100, 250, 0)
+  expect home.bin.layers[6..]
+    == [Layer { day: menu.opening_day + 5, meals: [roast_meal, soup_meal] }]
+  expect grams_of(home, roast_meal) == (398, 250, 0) and grams_of(home, soup_meal) == (100, 250, 0)
   home.tick()
   expect pail_of(home).waiting.size == 15 and pail_of(home).thrown_out == []
 }
 
 test "a serving that's refused leaves the pail and the caddy as they were" {
-  var home = start(0)
+  var home = new_house(menu.roast)
   expect home.serve_caddy(2) fails Refusal.empty_caddy
   serve_handfuls(edit home, [:bread])
   home.pick(:coffee)
@@ -65,7 +69,7 @@ test "a serving that's refused leaves the pail and the caddy as they were" {
 }
 
 test "a full bin has no last chance" {
-  var home = start(0)
+  var home = new_house(menu.roast)
   for _ in 0..6 {
     serve_handfuls(edit home, [:peelings])
     pass_ticks(edit home, 4)
@@ -75,12 +79,12 @@ test "a full bin has no last chance" {
   pass_ticks(edit home, 11)
   expect home.bin.ticks == night_of_march(10) and not home.is_last_chance()
   home.tick()
-  expect grams_of(home, roast) == (588, 0, 300)
+  expect grams_of(home, roast_meal) == (588, 0, 300)
 }
 
 test "a bin that was fed that day has no last chance, and one fed the day before has" {
   (date, is_offered) = each((6, true), (7, false))
-  var home = start(0)
+  var home = new_house(menu.roast)
   pass_ticks(edit home, (date - 2) * 4)
   serve_handfuls(edit home, [:bread])
   pass_ticks(edit home, night_of_march(7) - home.bin.ticks)
@@ -88,7 +92,7 @@ test "a bin that was fed that day has no last chance, and one fed the day before
 }
 
 test "a pail that's filled exactly loses nothing, and a dinner's peelings go before its melon" {
-  var home = start(8)
+  var home = new_house(menu.fruit_salad)
   expect wait_for_stop(edit home) == night_of_march(7)
   expect pail_of(home).waiting.size == 20 and pail_of(home).thrown_out == []
   expect home.next_overflow().map(item => item.kind) == [Kind.peelings] + List.filled(6, Kind.melon)
@@ -97,9 +101,14 @@ test "a pail that's filled exactly loses nothing, and a dinner's peelings go bef
 const under_heap = Spot { layer: 6, column: 2 }
 
 test "a cure is refused by a pocket without its trouble, or outside the bin" {
-  (recipe, cure) = each((8, Cure.eggshell), (7, Cure.paper), (6, Cure.paper), (6, Cure.eggshell))
-  var home = start(none)
-  home.serve(menu.dinners[recipe], 2)
+  (served, cure) = each(
+    (menu.fruit_salad, Cure.eggshell),
+    (menu.lemon_tart, Cure.paper),
+    (menu.breakfast, Cure.paper),
+    (menu.breakfast, Cure.eggshell),
+  )
+  var home = free_play()
+  home.serve(served, 2)
   pass_ticks(edit home, 8)
   before = copy home
   expect not home.bin.survey().climate(under_heap).is_safe()
@@ -109,8 +118,8 @@ test "a cure is refused by a pocket without its trouble, or outside the bin" {
 }
 
 test "a house's cure waits for a dinner that has some, and stays with that dinner" {
-  var home = start(8)
-  serve_handfuls(edit home, menu.dinners[8].caddy)
+  var home = new_house(menu.fruit_salad)
+  serve_handfuls(edit home, menu.fruit_salad.caddy)
   pass_ticks(edit home, 35)
   expect home.bin.needs(:paper, under_heap) and pail_of(home).waiting.size == 19
   before = copy home
@@ -118,9 +127,9 @@ test "a house's cure waits for a dinner that has some, and stays with that dinne
 
   // The picnic of 11 Mar has one handful of paper.
   home.tick()
-  (salad, picnic) = (6, 9)
+  (salad_meal, picnic_meal) = (first_meal, first_meal + 3)
   expect home.tuck_in(:paper, under_heap) and home.bin.layers == before.bin.layers
-  expect grams_of(home, salad) == (448, 0, 0) and grams_of(home, picnic) == (50, 200, 0)
+  expect grams_of(home, salad_meal) == (448, 0, 0) and grams_of(home, picnic_meal) == (50, 200, 0)
   expect json.decode<Home>(json.encode(home)) == home
 }
 
@@ -164,7 +173,7 @@ fn Model.tuck_in(edit self, kind: Kind) -> Bool {
 
 test "with every cure tried on every pocket, each dinner's grams are where the model has them" {
   set_time_limit(120s)
-  first: Recipe = each(2, 4, 7)
+  first = recipe_for(each(menu.picnic, menu.omelette, menu.lemon_tart))
   var home = start(first), model = Model {}, tucked = Set<Kind>()
   model.cook(menu.dinners[first])
   for tick in 1..=240 {
@@ -199,7 +208,7 @@ test "with every cure tried on every pocket, each dinner's grams are where the m
     }
 
     for index, row in model.pail {
-      expect grams_of(home, 6 + index)
+      expect grams_of(home, first_meal + index)
         == (model.served[index], 50 * row.sum(), model.thrown_out[index])
     }
   }
@@ -235,9 +244,9 @@ test "over two months of odd moves, every dinner's grams are where a plain model
     }
 
     expect Kind.all.map(kind => Int(pail_of(home).caddy.count(other => other == kind))) == caddy
-    expect home.bin.meals.size == 6 + model.pail.size
+    expect home.bin.meals.size == first_meal + model.pail.size
     for index, row in model.pail {
-      expect grams_of(home, 6 + index)
+      expect grams_of(home, first_meal + index)
         == (model.served[index], 50 * row.sum(), model.thrown_out[index])
     }
   }
@@ -246,7 +255,7 @@ test "over two months of odd moves, every dinner's grams are where a plain model
 }
 
 test "a later jar doesn't change the win, though more has been thrown out" {
-  var home = helpers.house_nearly_won(0)
+  var home = helpers.house_nearly_won(menu.roast)
   expect home.house?.win is none
   home.harvest()
   won = Score { stars_missed: 3, thrown_out: 700_000, days: 85 }
@@ -257,7 +266,7 @@ test "a later jar doesn't change the win, though more has been thrown out" {
 }
 
 test "a save is refused if a handful is missing, in two places or under the wrong dinner" {
-  var home = start(0)
+  var home = new_house(menu.roast)
   serve_handfuls(edit home, [:bread])
   honest = json.encode(home)
   (bread, peel) = (`{"meal":6,"kind":"bread"}`, `{"meal":6,"kind":"peelings"}`)
@@ -272,7 +281,7 @@ test "a save is refused if a handful is missing, in two places or under the wron
 
 // The digest was taken before there were cures. It covers the whole save.
 test "a house with nothing tucked in gives the same bin, pail and jars as it always has" {
-  var home = helpers.house_nearly_won(8)
+  var home = helpers.house_nearly_won(menu.fruit_salad)
   home.harvest()
   expect codec.hex(sha256.sha256(json.encode(home))[..8]) == "2759d29d3ebff6cb"
 }

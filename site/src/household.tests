@@ -1,7 +1,9 @@
 import test_tabs { BrowserTab, css, role }
 import ./helpers {
-  add_handfuls, let_days_pass, open_home, pass_ticks, repaint, save_elsewhere, serve_handfuls,
+  add_handfuls, let_days_pass, new_house, open_home, pass_ticks, repaint, save_elsewhere,
+  serve_handfuls,
 }
+import ./menu
 
 with test_tabs
 
@@ -10,7 +12,7 @@ fn in_pail(tab: BrowserTab) -> Text { tab.texts(css(".pail b")).join("") }
 fn today(tab: BrowserTab) -> Text { tab.texts(css(".today")).join("") }
 
 test "the kitchen shows the pail, and the next three dinners with their dates and scraps" {
-  tab = open_home(home.start(0))
+  tab = open_home(new_house(menu.roast))
   expect in_pail(tab) == "12 of 20"
   expect tab.is_visible(role(:img, "The pail holds 7 peelings, 3 greens, 1 bread and 1 coffee"))
   expect tab.texts(css(".upcoming li")) == [
@@ -23,7 +25,7 @@ test "the kitchen shows the pail, and the next three dinners with their dates an
 
 test "time stops on the night before an overflow, and goes on when it's asked again" {
   set_time_limit(120s)
-  tab = open_home(home.start(0))
+  tab = open_home(new_house(menu.roast))
   tab.click("Wait a week")
   let_days_pass(7)
   news = "The next dinner would throw out 4 peelings."
@@ -58,7 +60,7 @@ fn open_at_stop(take kept: home.Home) -> BrowserTab {
 
 test "the notice stays while the caddy is filled, and comes down as it's served" {
   set_time_limit(120s)
-  tab = open_at_stop(home.start(0))
+  tab = open_at_stop(new_house(menu.roast))
   add_handfuls(tab, 9, :peelings)
   expect tab.has_text(css(".toast"), "throw out 4 peelings")
   tab.click("Serve 450 g")
@@ -68,12 +70,12 @@ test "the notice stays while the caddy is filled, and comes down as it's served"
 
 test "the notice comes down when time goes on, the bin is replaced or another tab serves" {
   set_time_limit(120s)
-  tab = open_at_stop(home.start(0))
+  tab = open_at_stop(new_house(menu.roast))
   match each("time", "a new bin", "another tab") {
     "time" => tab.click("Wait a day")
     "a new bin" => helpers.keep_house(tab, "Sunday roast")
     else => {
-      var elsewhere = home.start(0)
+      var elsewhere = new_house(menu.roast)
       pass_ticks(edit elsewhere, 23)
       serve_handfuls(edit elsewhere, [:bread])
       save_elsewhere(tab, elsewhere)
@@ -86,7 +88,7 @@ test "the notice comes down when time goes on, the bin is replaced or another ta
 
 test "the notice comes down when a cure from the pail changes what would go" {
   set_time_limit(120s)
-  var kept = home.start(2)
+  var kept = new_house(menu.picnic)
   for _ in 0..4 { kept.pick(:melon) }
   kept.serve_caddy(0)
   tab = open_at_stop(kept)
@@ -99,7 +101,7 @@ test "the notice comes down when a cure from the pail changes what would go" {
 
 test "on a phone, the notice's button brings the pail into view" {
   set_time_limit(120s)
-  tab = open_at_stop(home.start(0))
+  tab = open_at_stop(new_house(menu.roast))
   tab.resize(360, 700)
   expect tab.bounding_box(css(".pail")).y > 700.0
   tab.click("See the pail")
@@ -109,7 +111,7 @@ test "on a phone, the notice's button brings the pail into view" {
 
 test "a pail that's filled exactly doesn't stop time, and the next stop names each kind" {
   set_time_limit(120s)
-  tab = open_home(home.start(8))
+  tab = open_home(new_house(menu.fruit_salad))
   tab.click("Wait a week")
   let_days_pass(7)
   expect today(tab) == "7 Mar night" and in_pail(tab) == "20 of 20"
@@ -118,7 +120,7 @@ test "a pail that's filled exactly doesn't stop time, and the next stop names ea
 
 test "time doesn't stop for an overflow when the bin is full" {
   set_time_limit(120s)
-  var kept = home.start(0)
+  var kept = new_house(menu.roast)
   for _ in 0..6 {
     serve_handfuls(edit kept, [:peelings])
     pass_ticks(edit kept, 4)
@@ -145,7 +147,7 @@ test "the pail's picture follows its contents, and marks what would go" {
   set_time_limit(120s)
   bare = (0x5a, 0x3f, 0x2a)
   marked = (0xb3, 0x26, 0x1e)
-  tab = open_home(home.start(0))
+  tab = open_home(new_house(menu.roast))
   repaint()
   expect colors_at(tab, 10)[0] == (0xf0, 0xd9, 0xa8) and colors_at(tab, 17)[0] == bare
   expect colors_at(tab, 3)[1] == bare

@@ -1,10 +1,9 @@
 import json
 import test_tabs { BrowserTab, css }
 import ./helpers {
-  add_handfuls, let_days_pass, open_bin, open_home, point_in_picture, save_elsewhere, saved_text,
-  serve,
+  add_handfuls, free_play, let_days_pass, new_house, open_bin, open_home, point_in_picture,
+  recipe_for, save_elsewhere, saved_text, serve,
 }
-import ./home
 
 with test_tabs
 
@@ -55,7 +54,7 @@ test "Enter in the name or on the slider serves nothing, and on Serve it does" {
 }
 
 test "Enter on a house's slider serves nothing" {
-  tab = open_home(home.start(0))
+  tab = open_home(new_house(menu.roast))
   add_handfuls(tab, 3, :peelings)
   tab.press_in("Where to heap it", "enter")
   let_days_pass(1)
@@ -66,7 +65,7 @@ test "Enter on a house's slider serves nothing" {
 test "of all the kitchen's controls, only Serve serves by the keyboard" {
   set_time_limit(120s)
   (is_house, key) = (each(false, true), each("enter", "space"))
-  tab = open_home(home.start(if is_house { 0 } else { none }))
+  tab = open_home(if is_house { new_house(menu.roast) } else { free_play() })
   add_handfuls(tab, 2, :peelings)
   tab.focus(if is_house { "Less peelings" } else { "From the menu" })
   while not tab.is_focused(css(".kitchen .primary")) {
@@ -129,7 +128,7 @@ test "the forecast's figures are for the chosen dinner in the chosen place" {
   tab.type("From the menu", "Late breakfast")
   tab.type("Where to heap it", "7")
   worst =
-    helpers.foresee_dinner(menu.opening(), menu.dinners[6], 7)?.worst else panic("it was refused")
+    helpers.foresee_dinner(menu.opening(), menu.breakfast, 7)?.worst else panic("it was refused")
   expect tab.texts(css(".outlook dd"))
     == ["{worst.temperature} °C", "pH {worst.ph / 10}.{worst.ph % 10}", "{worst.air}%"]
 }
@@ -218,7 +217,7 @@ test "a touch anywhere on the bin takes effect if it's finished, and not if it's
 
 test "a house's caddy starts empty, takes only what the pail has, and is empty after a serving" {
   set_time_limit(120s)
-  tab = open_home(home.start(0))
+  tab = open_home(new_house(menu.roast))
   expect tab.texts(css(".handfuls"))
     == ["0 of 7", "0 of 3", "0 of 0", "0 of 0", "0 of 1", "0 of 1", "0 of 0", "0 of 0"]
   expect tab.is_disabled("Serve 0 g") and tab.is_disabled("More melon")
@@ -237,7 +236,7 @@ test "a house's caddy starts empty, takes only what the pail has, and is empty a
 
 test "two tabs fill one caddy, and can't both serve it" {
   set_time_limit(120s)
-  first = open_home(home.start(0))
+  first = open_home(new_house(menu.roast))
   second = open_bin()
   first.click("More bread")
   expect second.is_disabled("More bread")
@@ -248,7 +247,7 @@ test "two tabs fill one caddy, and can't both serve it" {
 
 test "a tab that missed a serving can't put the same handfuls in its caddy or its bin" {
   move = each("More bread", "Less coffee", "Serve 50 g")
-  var elsewhere = home.start(0)
+  var elsewhere = new_house(menu.roast)
   elsewhere.pick(:coffee)
   tab = open_home(elsewhere)
   helpers.serve_handfuls(edit elsewhere, [:bread])
@@ -266,7 +265,8 @@ test "the menu goes round after its last dinner, the heap stays put, and each ga
   tab.type("From the menu", "Party fruit salad")
   tab.type("Where to heap it", "6")
   serve(tab)
-  expect tab.value("From the menu") == "0" and tab.value("Label it as") == "Sunday roast"
+  expect tab.value("From the menu") == "{recipe_for(menu.roast)}"
+    and tab.value("Label it as") == "Sunday roast"
   expect tab.is_visible("Serve 600 g") and tab.value("Where to heap it") == "6"
   helpers.keep_house(tab, "Sunday roast")
   expect tab.texts(css(".advice")) == ["{fading} Serve from the pail to draw the worms up."]
@@ -285,7 +285,7 @@ test "the forecast waits while time passes, and comes back for the new day" {
 
 test "five small servings leave a house room for one more" {
   set_time_limit(120s)
-  tab = open_home(home.start(0))
+  tab = open_home(new_house(menu.roast))
   for _ in 0..5 {
     tab.click("More peelings")
     serve(tab)

@@ -8,15 +8,15 @@ fn dinner(name: Str, scraps: [(Size, Kind)]) -> Dinner {
   Dinner { name, caddy: scraps.flat_map(((handfuls, kind)) => List.filled(handfuls, kind)) }
 }
 
-const soup = dinner("Potato soup", [(5, :peelings), (2, :greens)])
-const picnic = dinner("Melon picnic", [(4, :melon), (1, :paper)])
-const roast = dinner("Sunday roast", [(7, :peelings), (3, :greens), (1, :bread), (1, :coffee)])
-const omelette = dinner("Green omelette", [(3, :greens), (2, :eggshell), (1, :coffee)])
-const brunch = dinner("Late breakfast", [(4, :coffee), (3, :bread), (1, :eggshell)])
-const stir_fry = dinner("Stir-fry", [(4, :greens), (3, :peelings), (1, :paper)])
-const lemon_tart = dinner("Lemon tart", [(5, :citrus), (3, :peelings), (1, :paper)])
-const fruit_salad = dinner("Party fruit salad", [(7, :melon), (1, :peelings)])
-const pizza = dinner("Pizza night", [(3, :bread), (3, :paper), (1, :greens)])
+pub const soup = dinner("Potato soup", [(5, :peelings), (2, :greens)])
+pub const picnic = dinner("Melon picnic", [(4, :melon), (1, :paper)])
+pub const roast = dinner("Sunday roast", [(7, :peelings), (3, :greens), (1, :bread), (1, :coffee)])
+pub const omelette = dinner("Green omelette", [(3, :greens), (2, :eggshell), (1, :coffee)])
+pub const breakfast = dinner("Late breakfast", [(4, :coffee), (3, :bread), (1, :eggshell)])
+pub const stir_fry = dinner("Stir-fry", [(4, :greens), (3, :peelings), (1, :paper)])
+pub const lemon_tart = dinner("Lemon tart", [(5, :citrus), (3, :peelings), (1, :paper)])
+pub const fruit_salad = dinner("Party fruit salad", [(7, :melon), (1, :peelings)])
+pub const pizza = dinner("Pizza night", [(3, :bread), (3, :paper), (1, :greens)])
 
 pub const dinners: List<Dinner> = [
   roast,
@@ -25,7 +25,7 @@ pub const dinners: List<Dinner> = [
   stir_fry,
   omelette,
   pizza,
-  brunch,
+  breakfast,
   lemon_tart,
   fruit_salad,
 ]

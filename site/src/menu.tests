@@ -46,7 +46,7 @@ test "waiting is no substitute for feeding, since hungry worms go back down" {
 }
 
 test "a feast every night makes less compost than small, regular meals" {
-  reckless = perfect_harvests([brunch, fruit_salad, lemon_tart], 1, 80)
+  reckless = perfect_harvests([breakfast, fruit_salad, lemon_tart], 1, 80)
   careful = perfect_harvests([picnic, soup, roast, stir_fry], 4, 80)
   expect reckless.sum(harvest => harvest.compost())
     < careful.sum(harvest => harvest.compost()) * 4 / 5

@@ -1,11 +1,10 @@
 import json
 import test_tabs { BrowserTab, css }
 import ./helpers {
-  harvest_early, house_nearly_won, keep_house, let_days_pass, open_bin, open_home, repaint,
-  save_elsewhere, start_free_play,
+  harvest_early, house_nearly_won, keep_house, let_days_pass, new_house, open_bin, open_home,
+  recipe_for, repaint, save_elsewhere, start_free_play,
 }
 import ./score { Bests, Score }
-import ./home
 
 with test_tabs
 
@@ -53,7 +52,7 @@ const first_win = "Best: 3 stars missed, 700 g thrown out, 85 days"
 
 test "a win reports what was thrown out by then, and is kept through more waste, a new bin and a reload" {
   set_time_limit(120s)
-  tab = open_home(house_nearly_won(0))
+  tab = open_home(house_nearly_won(menu.roast))
   other = open_bin()
   expect tab.texts(css(".unserved b")) == ["200 g", "700 g"]
     and read_bests(tab).all(best => best == "No win yet")
@@ -81,8 +80,8 @@ test "a win replaces a worse best, and not a better one" {
   (grams, expected) =
     each((750, first_win), (650, "Best: 3 stars missed, 650 g thrown out, 99 days"))
   var bests = Bests()
-  bests.enter(0, Score { stars_missed: 3, thrown_out: grams * 1000, days: 99 })
-  tab = open_home(house_nearly_won(0))
+  bests.enter(recipe_for(menu.roast), Score { stars_missed: 3, thrown_out: grams * 1000, days: 99 })
+  tab = open_home(house_nearly_won(menu.roast))
   tab.store(:local, "worm-bests", json.encode(bests))
   win(tab)
   tab.reload()
@@ -91,7 +90,7 @@ test "a win replaces a worse best, and not a better one" {
 
 test "a win that came while the storage was full is saved once there's room" {
   set_time_limit(120s)
-  tab = open_home(house_nearly_won(0))
+  tab = open_home(house_nearly_won(menu.roast))
   tab.set_storage_full(true)
   win(tab)
   tab.press("escape")
@@ -109,7 +108,7 @@ test "a win that came while the storage was full is saved once there's room" {
 
 test "a win that came while the storage was full is saved by a move in a new bin of either game" {
   set_time_limit(120s)
-  tab = open_home(house_nearly_won(0))
+  tab = open_home(house_nearly_won(menu.roast))
   tab.set_storage_full(true)
   win(tab)
   tab.press("escape")
@@ -127,7 +126,7 @@ test "every best that has been shown is saved by the next move that is, whatever
   set_time_limit(120s)
   meanwhile = each("nothing", "free play", "a new house", "another tab's bests")
   move = each("a day", "a handful", "a new bin", "another tab's move")
-  tab = open_home(house_nearly_won(0))
+  tab = open_home(house_nearly_won(menu.roast))
   tab.set_storage_full(true)
   win(tab)
   tab.press("escape")
@@ -139,8 +138,8 @@ test "every best that has been shown is saved by the next move that is, whatever
   var expected = [Text(first_win)] + List.filled(8, Text("No win yet"))
   if meanwhile == "another tab's bests" {
     var theirs = Bests()
-    for first in 0..2 {
-      theirs.enter(first, Score { stars_missed: 4, thrown_out: 0, days: 60 })
+    for first in [menu.roast, menu.soup] {
+      theirs.enter(recipe_for(first), Score { stars_missed: 4, thrown_out: 0, days: 60 })
     }
 
     tab.store(:local, "worm-bests", json.encode(theirs))
@@ -152,7 +151,7 @@ test "every best that has been shown is saved by the next move that is, whatever
     "a day" => tab.click("Wait a day")
     "a handful" => tab.click("More citrus")
     "a new bin" => keep_house(tab, "Pizza night")
-    else => save_elsewhere(tab, home.start(5))
+    else => save_elsewhere(tab, new_house(menu.pizza))
   }
 
   test_tabs.wait(400ms)
@@ -162,7 +161,7 @@ test "every best that has been shown is saved by the next move that is, whatever
 
 test "a win is entered under the dinner that its house started with, and no other" {
   set_time_limit(120s)
-  tab = open_home(house_nearly_won(3))
+  tab = open_home(house_nearly_won(menu.stir_fry))
   win(tab)
   tab.reload()
   tab.click("Start a new bin")

@@ -26,7 +26,7 @@ test "every cocoon is drawn in its pocket, and the worms are where the rules hav
 
 test "a pocket that turns sour is marked, and shows through the acid lens, but not the heat lens" {
   var bin = menu.opening()
-  bin.serve(menu.dinners[7], 2)
+  bin.serve(menu.lemon_tart, 2)
   for _ in 0..12 { bin.tick() }
   shown = Strata(bin.survey())
   (sour, sweet) =

@@ -1,6 +1,6 @@
 import ./dinner { Dinner }
 import ./grid { Column }
-import ./helpers { pass_ticks, serve }
+import ./helpers { free_play, pass_ticks, recipe_for, serve }
 import ./home as homes { Home }
 import ./kinds { Kind }
 import ./menu { Recipe }
@@ -11,7 +11,7 @@ const melons = Dinner { name: "Melons", caddy: List.filled(16, Kind.melon) }
 
 // The top layer has several airless pockets.
 fn smothered() -> Home {
-  var kept = homes.start(none)
+  var kept = free_play()
   kept.serve(melons, 1)
   pass_ticks(edit kept, 8)
   kept
@@ -54,7 +54,15 @@ test "a move is found in every bin that comes after it, and in none before" (ste
 }
 
 test "a move isn't mistaken for another that's like it" {
-  steps: List<Step> = [:serve(0, 2), :serve(0, 6), :serve(1, 2), :cure(0), :cure(1), :harvest]
+  (roast, soup) = (recipe_for(menu.roast), recipe_for(menu.soup))
+  steps: List<Step> = [
+    :serve(roast, 2),
+    :serve(roast, 6),
+    :serve(soup, 2),
+    :cure(0),
+    :cure(1),
+    :harvest,
+  ]
   start = smothered()
   for ours in steps {
     var here = copy start
@@ -70,8 +78,8 @@ test "a move isn't mistaken for another that's like it" {
 
 test "the same scraps under another name are another dinner" {
   var here = smothered(), elsewhere = smothered()
-  here.serve(Dinner { ..menu.dinners[0], name: "Birthday supper" }, 2)
-  elsewhere.serve(menu.dinners[0], 2)
+  here.serve(Dinner { ..menu.roast, name: "Birthday supper" }, 2)
+  elsewhere.serve(menu.roast, 2)
   expect between(smothered().bin, here.bin)?.is_in(elsewhere.bin) == false
 }
 

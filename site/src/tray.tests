@@ -1,6 +1,8 @@
 import test_tabs { BrowserTab, css }
 import ./bin { Bin }
-import ./helpers { coax_everyone_up, harvest_early, let_days_pass, open_bin, open_home, repaint }
+import ./helpers {
+  coax_everyone_up, harvest_early, let_days_pass, new_house, open_bin, open_home, repaint,
+}
 import ./home { Home }
 import ./menu
 
@@ -99,7 +101,7 @@ test "a yes to one tray doesn't harvest the next, if another tab takes the first
   set_time_limit(120s)
   var saved = menu.opening()
   for _ in 0..3 {
-    saved.serve(menu.dinners[0], 2)
+    saved.serve(menu.roast, 2)
     for _ in 0..4 { saved.tick() }
   }
 
@@ -143,7 +145,7 @@ test "three dinners empty the tray, and its jar names the dinners that it came f
 
 test "a new house's first harvest asks the same question, and an emptied pail gets no advice to serve" {
   set_time_limit(120s)
-  tab = helpers.open_home(home.start(0))
+  tab = helpers.open_home(new_house(menu.roast))
   tab.click("Harvest 785 g")
   expect tab.is_visible(
     "18 worms and 16 cocoons would leave the bin with it, for good. The tray is only 85% compost."
@@ -151,7 +153,7 @@ test "a new house's first harvest asks the same question, and an emptied pail ge
   tab.click("Harvest anyway")
   tab.press("escape")
   expect tab.has_text(css(".advice"), "Serve")
-  for kind in menu.dinners[0].caddy { tab.click("More {kind.name}") }
+  for kind in menu.roast.caddy { tab.click("More {kind.name}") }
   helpers.serve(tab)
   expect tab.texts(css(".today")) == ["3 Mar morning"] and tab.texts(css(".pail b")) == ["0 of 20"]
   expect not tab.has_text(css(".advice"), "Serve")

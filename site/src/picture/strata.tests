@@ -19,7 +19,7 @@ test "the air, the rails and the wall are in no pocket" {
 
 test "the largest heaps stay inside their trays" {
   var bin = menu.opening()
-  while bin.refusal(menu.dinners[0].caddy.size) is none {
+  while bin.refusal(menu.roast.caddy.size) is none {
     bin.serve(dinner.Dinner { name: "Feast", caddy: List.filled(16, :peelings) }, 0)
     for _ in 0..4 { bin.tick() }
     strata = Strata(bin.survey())
@@ -32,7 +32,7 @@ test "once a tray is full, the next dinner lands on the floor of the one above" 
   for _ in 0..2 {
     strata = Strata(bin.survey())
     expect strata.trays.size == 2 and strata.landing() == strata.surface()
-    bin.serve(menu.dinners[0], 3)
+    bin.serve(menu.roast, 3)
     for _ in 0..4 { bin.tick() }
   }
 
