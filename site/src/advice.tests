@@ -1,19 +1,15 @@
 import ./dinner { Dinner }
-import ./helpers { new_house, pass_ticks, serve_handfuls }
+import ./helpers { new_house, pass_days, pass_ticks, serve_handfuls }
 import ./kinds { Kind }
 import ./menu
 
 fn advice_for(bin: Bin) -> Text { advise(Home(bin), bin.survey()) }
 
-fn pass_day(edit bin: Bin) {
-  for _ in 0..ticks_per_day { bin.tick() }
-}
-
 test "a player who does just as advised gets a three-star harvest" {
   var bin = menu.opening()
   while not advice_for(bin).starts_with("Everyone") and bin.day() < 60 {
     if advice_for(bin).contains("Serve") { bin.serve(menu.dinners[bin.meals.size - 6], 2) }
-    pass_day(edit bin)
+    pass_days(edit bin, 1)
   }
 
   expect bin.harvest().stars() == 3
@@ -22,11 +18,11 @@ test "a player who does just as advised gets a three-star harvest" {
 test "the last cocoon hatches in the day before the date that's given" {
   var bin = menu.opening()
   bin.serve(menu.roast, 2)
-  for _ in 0..5 { pass_day(edit bin) }
+  pass_days(edit bin, 5)
   day = last_hatching(bin) else panic("there are no cocoons")
   while bin.day() < day {
     expect bin.bottom_tray().cocoons > 0
-    pass_day(edit bin)
+    pass_days(edit bin, 1)
   }
 
   expect bin.bottom_tray().cocoons == 0
@@ -39,7 +35,7 @@ test "a lone tray, a bad pocket and an empty bin each get their own advice" {
 
   bin = menu.opening()
   bin.serve(menu.fruit_salad, 2)
-  for _ in 0..3 { pass_day(edit bin) }
+  pass_days(edit bin, 3)
   expect advice_for(bin).starts_with("Worms shun")
   expect advice_for(Bin(menu.roast, 0)).starts_with("No worms are left")
 }
@@ -115,7 +111,7 @@ test "the advice about a bad pocket names just the cures that it would take" {
   )
   var bin = menu.opening()
   bin.serve(dinner, middle)
-  for _ in 0..2 { pass_day(edit bin) }
+  pass_days(edit bin, 2)
   expect advice_for(bin) == "{shunned} {expected}"
 }
 

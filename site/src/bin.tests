@@ -1,10 +1,8 @@
+import ./helpers { melons, pass_days, with_bad_pocket }
+import ./home { Home }
 import ./kinds { Kind }
 
 const soup = Dinner { name: "Soup", caddy: [:peelings, :peelings, :peelings, :greens, :coffee] }
-
-fn pass_days(edit bin: Bin, days: Int) {
-  for _ in 0..days * ticks_per_day { bin.tick() }
-}
 
 fn worms_in_layer(bin: Bin, layer: Int) -> Int {
   bin.residents.count(resident => resident.is_worm() and resident.spot.layer == layer)
@@ -185,20 +183,18 @@ test "a layer can mix meals, and a meal can be spread over layers" {
   expect bin.fate_of(stew).total() == 148_000 and bin.fate_of(salad).total() == 198_000
 }
 
-// Sixteen melon against the left wall, two days on.
-fn smothered() -> Bin {
+// A bin of soup that has had ten days to settle.
+fn settled() -> Home {
   var bin = Bin(soup, 30)
   pass_days(edit bin, 10)
-  bin.serve(Dinner { name: "Melon", caddy: List.filled(16, Kind.melon) }, 0)
-  pass_days(edit bin, 2)
-  bin
+  Home(bin)
 }
 
 const worst = Spot { layer: 1, column: 0 }
 
 test "a cure goes into its own pocket alone, and changes nothing else" {
   cure = each(Cure.paper, Cure.eggshell)
-  before = smothered()
+  before = with_bad_pocket(settled(), melons(16), 0).bin
   var bin = copy before
   bin.tuck_in(cure, worst, 1)
   expect bin == Bin { ..before, scraps: bin.scraps }
@@ -216,7 +212,7 @@ test "a cure goes into its own pocket alone, and changes nothing else" {
 }
 
 test "a cure softens, is eaten and is harvested like any scrap" {
-  var bin = smothered()
+  var bin = with_bad_pocket(settled(), melons(16), 0).bin
   bin.tuck_in(:paper, worst, 1)
   tucked = bin.scraps.size - 1
   bin.tick()
@@ -234,6 +230,7 @@ test "a cure softens, is eaten and is harvested like any scrap" {
 }
 
 test "a pocket that isn't in the bin needs no cure" {
-  expect smothered().needs(:paper, worst)
-  expect not smothered().needs(:paper, Spot { layer: 2, column: 0 })
+  bin = with_bad_pocket(settled(), melons(16), 0).bin
+  expect bin.needs(:paper, worst)
+  expect not bin.needs(:paper, Spot { layer: 2, column: 0 })
 }

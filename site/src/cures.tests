@@ -1,37 +1,17 @@
 import json
 import test_tabs { BrowserTab, TestColor, css }
-import ./dinner { Dinner }
-import ./grid { Column }
 import ./helpers {
-  color_in_picture, free_play, let_days_pass, new_house, open_bin, open_home, pass_ticks, repaint,
-  save_elsewhere, saved_text,
+  color_in_picture, free_play, let_days_pass, melons, new_house, open_bin, open_home, pass_ticks,
+  repaint, save_elsewhere, saved_text, with_bad_pocket,
 }
 import ./home as homes { Home }
-import ./kinds { Kind }
 import ./menu
 import ./picture/soil
 import ./picture/strata { Strata }
 
 with test_tabs
 
-const melons = Dinner { name: "Melons", caddy: List.filled(16, Kind.melon) }
-
-// Free play on the morning of 4 Mar, with this dinner served on 2 Mar.
-fn two_days_after(dinner: Dinner, middle: Column) -> Home {
-  var kept = free_play()
-  kept.serve(dinner, middle)
-  pass_ticks(edit kept, 8)
-  kept
-}
-
-// The same in a house, with these handfuls of its first dinner served.
-fn house_two_days_after(first: Dinner, kinds: [Kind], middle: Column) -> Home {
-  var kept = new_house(first)
-  for kind in kinds { kept.pick(kind) }
-  kept.serve_caddy(middle)
-  pass_ticks(edit kept, 8)
-  kept
-}
+const salad = menu.fruit_salad.caddy
 
 // Pockets count from 1, and `depth` is how many layers lie above.
 fn pick_pocket(tab: BrowserTab, pocket: Int, depth: Int = 0) {
@@ -81,7 +61,7 @@ test "paper opens a fruit salad's airless pocket, isn't a serving, and outlasts 
 }
 
 test "eggshell sweetens a lemon tart's sour pocket" {
-  tab = open_home(two_days_after(menu.lemon_tart, 2))
+  tab = open_home(with_bad_pocket(free_play(), menu.lemon_tart.caddy, 2))
   pick_pocket(tab, 3)
   expect acidity(tab) == "pH 5.4" and offers(tab) == ["Tuck in eggshell"]
   tab.click("Tuck in eggshell")
@@ -89,7 +69,7 @@ test "eggshell sweetens a lemon tart's sour pocket" {
 }
 
 test "a pocket that's only hot offers nothing" {
-  tab = open_home(two_days_after(menu.breakfast, 2))
+  tab = open_home(with_bad_pocket(free_play(), menu.breakfast.caddy, 2))
   pick_pocket(tab, 3)
   expect tab.texts(css(".inspector dd"))[0] == "31 °C" and offers(tab) == []
   expect tab.has_text(css(".advice"), "Give it time to recover.")
@@ -97,7 +77,7 @@ test "a pocket that's only hot offers nothing" {
 
 test "a pocket that's sour and airless offers both, each for as long as its trouble lasts" {
   set_time_limit(120s)
-  tab = open_home(two_days_after(melons, 0))
+  tab = open_home(with_bad_pocket(free_play(), melons(16), 0))
   pick_pocket(tab, 1)
   expect acidity(tab) == "pH 3.9" and air(tab) == "0%"
   expect offers(tab) == ["Tuck in paper", "Tuck in eggshell"]
@@ -127,7 +107,7 @@ test "in a full bin, paper goes into a buried layer, and on the books of that la
 }
 
 test "a cure goes in on a day that the bin was fed, and time that's passing goes on" {
-  tab = open_home(two_days_after(menu.fruit_salad, 2))
+  tab = open_home(with_bad_pocket(free_play(), salad, 2))
   tab.click(css(".kitchen .primary"))
   pick_pocket(tab, 3, depth: 1)
   expect tab.is_visible("The worms have had today's dinner.")
@@ -139,7 +119,7 @@ test "a cure goes in on a day that the bin was fed, and time that's passing goes
 
 test "a house's paper comes from the pail, even if it's in the caddy" {
   set_time_limit(120s)
-  tab = open_home(house_two_days_after(menu.picnic, List.filled(4, Kind.melon), 0))
+  tab = open_home(with_bad_pocket(new_house(menu.picnic), melons(4), 0))
   if each(false, true) { tab.click("More paper") }
   pick_pocket(tab, 1)
   expect air(tab) == "6%" and tab.is_visible("Takes 50 g from the pail.")
@@ -152,7 +132,7 @@ test "a house's paper comes from the pail, even if it's in the caddy" {
 }
 
 test "with no paper in the pail, the button is off and says why" {
-  tab = open_home(house_two_days_after(menu.fruit_salad, menu.fruit_salad.caddy, 2))
+  tab = open_home(with_bad_pocket(new_house(menu.fruit_salad), salad, 2))
   pick_pocket(tab, 3)
   expect air(tab) == "18%" and tab.is_disabled("Tuck in paper")
   expect tab.texts(css(".cure")) == ["Tuck in paper The pail has no paper."]
@@ -162,7 +142,7 @@ test "with no paper in the pail, the button is off and says why" {
 
 test "the picture follows a cure at once" {
   set_time_limit(120s)
-  var kept = two_days_after(menu.fruit_salad, 2)
+  var kept = with_bad_pocket(free_play(), salad, 2)
   tab = open_home(kept)
   (spot, scrap) = (Spot { layer: 6, column: 2 }, kept.bin.scraps.size)
   pick_pocket(tab, 3)
@@ -189,7 +169,7 @@ fn is_beige(color: TestColor) -> Bool { 100 < color.b < color.g < color.r < colo
 
 // Worms come back to the cured pocket, and so get to the picnic above it sooner.
 test "the forecast follows a cure at once" {
-  tab = open_home(two_days_after(menu.fruit_salad, 2))
+  tab = open_home(with_bad_pocket(free_play(), salad, 2))
   tab.type("From the menu", "Melon picnic")
   pick_pocket(tab, 3)
   expect tab.texts(css(".outlook dd"))[2] == "49%"
@@ -199,7 +179,7 @@ test "the forecast follows a cure at once" {
 
 test "another tab sees a cure at once" {
   set_time_limit(120s)
-  (first, second) = (open_home(two_days_after(menu.fruit_salad, 2)), open_bin())
+  (first, second) = (open_home(with_bad_pocket(free_play(), salad, 2)), open_bin())
   pick_pocket(first, 3)
   pick_pocket(second, 3)
   expect offers(second) == ["Tuck in paper"]
@@ -209,7 +189,7 @@ test "another tab sees a cure at once" {
 }
 
 test "a tab that has missed another's cure catches up, and doesn't tuck in a second" {
-  var kept = two_days_after(menu.fruit_salad, 2)
+  var kept = with_bad_pocket(free_play(), salad, 2)
   tab = open_home(kept)
   pick_pocket(tab, 3)
   expect kept.tuck_in(:paper, Spot { layer: 6, column: 2 })

@@ -1,6 +1,6 @@
 import ./dinner { Dinner }
 import ./grid { Spot }
-import ./helpers { foresee_dinner, new_house }
+import ./helpers { foresee_dinner, new_house, pass_days }
 import ./kinds { Kind }
 import ./menu
 
@@ -56,7 +56,7 @@ test "however nearly its eggshell cancels its citrus, a dinner's forecast holds 
   caddy = List.filled(each(3, 4, 5), Kind.citrus) + List.filled(each(1, 2, 3), Kind.eggshell)
   (dinner, middle) = (Dinner { name: "Lemon curd", caddy }, each(0, 1, 4))
   var bin = Bin(Dinner { name: "Bedding", caddy: [:paper] }, each(0, 15, 48)), turns_sour = false
-  for _ in 0..ticks_per_day { bin.tick() }
+  pass_days(edit bin, 1)
   worst = foresee_dinner(bin, dinner, middle)?.worst else panic("the dinner was refused")
   bin.serve(dinner, middle)
   for _ in 0..42 * ticks_per_day {
@@ -86,7 +86,7 @@ test "a forecast is all clear just when the dinner would spoil no pocket, in any
   set_time_limit(120s)
   var bin = menu.opening()
   bin.serve(each(menu.dinners), 2)
-  for _ in 0..ticks_per_day { bin.tick() }
+  pass_days(edit bin, 1)
   (dinner, middle) = (each(menu.dinners), each(2, 6))
   is_all_clear = foresee_dinner(bin, dinner, middle)?.is_all_clear()
   anyway = spoiled(bin)

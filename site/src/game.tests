@@ -1,10 +1,9 @@
 import json
 import test_tabs { BrowserTab, css }
 import ./helpers {
-  free_play, harvest_early, let_days_pass, new_house, open_bin, open_home, pass_ticks, recipe_for,
-  repaint, save_elsewhere, save_text_elsewhere, saved_text,
+  free_play, harvest_early, let_days_pass, melons, new_house, open_bin, open_home, recipe_for,
+  repaint, save_elsewhere, save_text_elsewhere, saved_text, with_bad_pocket,
 }
-import ./dinner
 
 with test_tabs
 
@@ -221,20 +220,14 @@ test "one notice tells of a lost cure and a lost dinner, and stays up" {
 type Move = serving | cure | harvest
 type Rival = tick | serving | harvest
 
-// On 5 Mar, with an airless pocket at the top left. A house has greens in its caddy.
-fn ready_for_any_move(is_house: Bool) -> Home {
-  var kept = if is_house { new_house(menu.picnic) } else { free_play() }
-  melons = dinner.Dinner { name: "Melons", caddy: List.filled(4, Kind.melon) }
-  if is_house {
-    for kind in melons.caddy { kept.pick(kind) }
-    kept.serve_caddy(0)
-  } else {
-    kept.serve(melons, 0)
-  }
-
-  pass_ticks(edit kept, 12)
+// Opens a game on 5 Mar, with an airless pocket picked. A house has greens in its caddy.
+fn open_for_any_move(is_house: Bool) -> BrowserTab {
+  fresh = if is_house { new_house(menu.picnic) } else { free_play() }
+  var kept = with_bad_pocket(fresh, melons(4), 0, days: 3)
   kept.pick(:greens)
-  kept
+  tab = open_home(kept)
+  tab.press_in(css("#life"), "up")
+  tab
 }
 
 fn play(tab: BrowserTab, move: Move) {
@@ -265,16 +258,36 @@ fn play_elsewhere(edit kept: Home, rival: Rival) {
   }
 }
 
-// The other window had seen all but the last `missed` of this one's moves when it made its own.
+type Game = free_play | house
+
+// This window makes the moves in `seen` and then those in `lost`. The other has seen only the first
+// lot when it saves its `rival`. This one hears that save in the game `heard_in`, and in the other
+// game finds out only at its next move.
+data Race { seen: List<Move>, lost: List<Move>, rival: Rival, heard_in: Game }
+
+// Every combination would take six minutes. In these, each move comes first with none, one, two and
+// all three lost, and each number that's lost meets every rival, both heard and unheard.
+const races: List<Race> = [
+  Race { seen: [:serving, :cure, :harvest], lost: [], rival: :tick, heard_in: :free_play },
+  Race { seen: [:serving, :cure], lost: [:harvest], rival: :serving, heard_in: :house },
+  Race { seen: [:serving], lost: [:cure, :harvest], rival: :harvest, heard_in: :free_play },
+  Race { seen: [], lost: [:serving, :cure, :harvest], rival: :tick, heard_in: :house },
+  Race { seen: [:cure, :serving, :harvest], lost: [], rival: :serving, heard_in: :house },
+  Race { seen: [:cure, :serving], lost: [:harvest], rival: :harvest, heard_in: :free_play },
+  Race { seen: [:cure], lost: [:serving, :harvest], rival: :tick, heard_in: :house },
+  Race { seen: [], lost: [:cure, :serving, :harvest], rival: :serving, heard_in: :free_play },
+  Race { seen: [:harvest, :serving, :cure], lost: [], rival: :harvest, heard_in: :free_play },
+  Race { seen: [:harvest, :serving], lost: [:cure], rival: :tick, heard_in: :house },
+  Race { seen: [:harvest], lost: [:serving, :cure], rival: :serving, heard_in: :free_play },
+  Race { seen: [], lost: [:harvest, :serving, :cure], rival: :harvest, heard_in: :house },
+]
+
 test "a window tells of just those moves that another has saved over" {
   set_time_limit(120s)
-  (first, missed, is_house) = (Move.all[each(0..3)], each(0..4), each(false, true))
-  is_heard = (missed + Int(first) + if is_house { 1 } else { 0 }) % 2 == 0
-  moves = [first] + Move.all.filter(move => move != first)
-  rival = Rival.all[(Int(first) + missed) % 3]
-  (seen, lost) = (moves[..3 - missed], moves[3 - missed..])
-  tab = open_home(ready_for_any_move(is_house))
-  tab.press_in(css("#life"), "up")
+  Race { seen, lost, rival, heard_in } = each(races)
+  played = each(Game.all)
+  (is_house, is_heard) = (played == :house, played == heard_in)
+  tab = open_for_any_move(is_house)
   if not is_house { tab.type("Label it as", "Birthday supper") }
   for move in seen { play(tab, move) }
   var theirs = json.decode<Home>(saved_text(tab))
@@ -287,7 +300,7 @@ test "a window tells of just those moves that another has saved over" {
   news = tab.texts(css(".toast"))
   expect news.size == if is_heard and lost.is_empty() { 0 } else { 1 }
   expect news.all(text => text.contains("caught up instead"))
-  for move in moves {
+  for move in Move.all {
     expect news.any(text => text.contains(move.name)) == lost.has(move)
   }
 
@@ -338,8 +351,7 @@ test "a harvest that can't be saved still opens its label, and is told of by nam
 test "each serving, cure and harvest is either saved or said not to be" {
   set_time_limit(120s)
   is_full = each(false, true)
-  tab = open_home(ready_for_any_move(each(false, true)))
-  tab.press_in(css("#life"), "up")
+  tab = open_for_any_move(each(false, true))
   tab.set_storage_full(is_full)
   for move in Move.all.reversed() {
     before = saved_text(tab)

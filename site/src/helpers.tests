@@ -1,7 +1,7 @@
 // What the page tests share.
 import json
 import test_tabs { BrowserTab, TestColor, css, open_blank_tab, wait }
-import ./bin { Bin }
+import ./bin { Bin, ticks_per_day }
 import ./caddy { Caddy }
 import ./dinner { Dinner }
 import ./forecast { Forecast }
@@ -88,9 +88,27 @@ pub fn pass_ticks(edit home: Home, ticks: Int) {
   for _ in 0..ticks { home.tick() }
 }
 
-pub fn serve_handfuls(edit home: Home, kinds: [Kind]) {
+pub fn pass_days(edit bin: Bin, days: Int) {
+  for _ in 0..days * ticks_per_day { bin.tick() }
+}
+
+pub fn serve_handfuls(edit home: Home, kinds: [Kind], middle: Column = 2) {
   for kind in kinds { home.pick(kind) }
-  home.serve_caddy(2)
+  home.serve_caddy(middle)
+}
+
+pub fn melons(handfuls: Size) -> List<Kind> { List.filled(handfuls, Kind.melon) }
+
+// Heaps some scraps over `middle`, in either game, and gives them time to turn their pockets bad.
+pub fn with_bad_pocket(take home: Home, scraps: [Kind], middle: Column, days: Int = 2) -> Home {
+  if home.house is none {
+    home.serve(Dinner { name: "Glut", caddy: scraps }, middle)
+  } else {
+    serve_handfuls(edit home, scraps, middle: middle)
+  }
+
+  pass_ticks(edit home, days * ticks_per_day)
+  home
 }
 
 // The forecast for a dinner in free play.

@@ -133,13 +133,29 @@ test "a house's cure waits for a dinner that has some, and stays with that dinne
   expect json.decode<Home>(json.encode(home)) == home
 }
 
+fn counts_of(kinds: [Kind]) -> List<Int> {
+  Kind.all.map(kind => Int(kinds.count(other => other == kind)))
+}
+
 // The rules again, with a row of counts for each dinner in place of a queue.
-data Model { pail: List<List<Int>> = [], served: List<Int> = [], thrown_out: List<Int> = [] }
+data Model {
+  first: Recipe,
+  pail: List<List<Int>> = [],
+  served: List<Int> = [],
+  thrown_out: List<Int> = [],
+}
+
+fn Model.new(first: Recipe) -> Model {
+  var model = Model { first }
+  model.cook()
+  model
+}
 
 fn Model.has(self, kind: Kind) -> Int { @pail.sum(row => row[Int(kind)]) }
 
-fn Model.cook(edit self, dinner: Dinner) {
-  @pail.push(Kind.all.map(kind => Int(dinner.caddy.count(other => other == kind))))
+fn Model.cook(edit self) {
+  dinner = menu.dinners[(@first + @pail.size) % 9]
+  @pail.push(counts_of(dinner.caddy))
   @served.push(0)
   @thrown_out.push(0)
   for meal in 0..@pail.size {
@@ -171,18 +187,34 @@ fn Model.tuck_in(edit self, kind: Kind) -> Bool {
   true
 }
 
+// Takes both through the game's tick of this number, after harvesting a bin that's full. Each
+// twelfth brings a dinner, and then the game is saved and read back.
+fn tick_and_compare(edit home: Home, edit model: Model, tick: Int) {
+  if home.bin.room() == 0 { home.harvest() }
+  home.tick()
+  if tick % 12 == 0 {
+    model.cook()
+    home = json.decode<Home>(json.encode(home))
+  }
+
+  expect home.bin.meals.size == first_meal + model.pail.size
+  for index, row in model.pail {
+    expect grams_of(home, first_meal + index)
+      == (model.served[index], 50 * row.sum(), model.thrown_out[index])
+  }
+}
+
 test "with every cure tried on every pocket, each dinner's grams are where the model has them" {
   set_time_limit(120s)
   first = recipe_for(each(menu.picnic, menu.omelette, menu.lemon_tart))
-  var home = start(first), model = Model {}, tucked = Set<Kind>()
-  model.cook(menu.dinners[first])
+  var home = start(first), model = Model(first), tucked = Set<Kind>()
   for tick in 1..=240 {
     // Holding the cures back, and heaping the rest against a wall, makes for bad pockets.
     caddy =
       pail_of(home).waiting.map(item => item.kind).filter(kind => kind is not :paper | :eggshell)
     if tick % 24 == 1 and home.bin.refusal(caddy.size) is none {
       for kind in caddy { home.pick(kind) }
-      model.serve(Kind.all.map(kind => Int(pail_of(home).caddy.count(other => other == kind))))
+      model.serve(counts_of(pail_of(home).caddy))
       home.serve_caddy(0)
     }
 
@@ -200,17 +232,7 @@ test "with every cure tried on every pocket, each dinner's grams are where the m
       }
     }
 
-    if home.bin.room() == 0 { home.harvest() }
-    home.tick()
-    if tick % 12 == 0 {
-      model.cook(menu.dinners[(first + tick / 12) % 9])
-      home = json.decode<Home>(json.encode(home))
-    }
-
-    for index, row in model.pail {
-      expect grams_of(home, first_meal + index)
-        == (model.served[index], 50 * row.sum(), model.thrown_out[index])
-    }
+    tick_and_compare(edit home, edit model, tick)
   }
 
   expect tucked.size == 2 and model.thrown_out.sum() > 0
@@ -219,8 +241,7 @@ test "with every cure tried on every pocket, each dinner's grams are where the m
 test "over two months of odd moves, every dinner's grams are where a plain model has them" {
   set_time_limit(120s)
   first: Recipe = each(0..9)
-  var home = start(first), model = Model {}, caddy = List.filled(8, 0)
-  model.cook(menu.dinners[first])
+  var home = start(first), model = Model(first), caddy = List.filled(8, 0)
   for tick in 1..=240 {
     for salt in 0..noise.roll(tick, first, 2 + first) {
       kind = Kind.all[noise.roll(tick, 100 + salt, 8)]
@@ -235,20 +256,9 @@ test "over two months of odd moves, every dinner's grams are where a plain model
       model.serve(replace(edit caddy, List.filled(8, 0)))
     }
 
-    if home.bin.room() == 0 { home.harvest() }
-    home.tick()
-    if tick % 12 == 0 {
-      model.cook(menu.dinners[(first + tick / 12) % 9])
-      caddy = Kind.all.map(kind => min(caddy[Int(kind)], model.has(kind)))
-      home = json.decode<Home>(json.encode(home))
-    }
-
-    expect Kind.all.map(kind => Int(pail_of(home).caddy.count(other => other == kind))) == caddy
-    expect home.bin.meals.size == first_meal + model.pail.size
-    for index, row in model.pail {
-      expect grams_of(home, first_meal + index)
-        == (model.served[index], 50 * row.sum(), model.thrown_out[index])
-    }
+    tick_and_compare(edit home, edit model, tick)
+    caddy = Kind.all.map(kind => min(caddy[Int(kind)], model.has(kind)))
+    expect counts_of(pail_of(home).caddy) == caddy
   }
 
   expect model.thrown_out.sum() > 0 and home.bin.jars.size > 0

@@ -1,6 +1,6 @@
 import test_tabs { BrowserTab, css, role }
 import ./helpers {
-  add_handfuls, let_days_pass, new_house, open_home, pass_ticks, repaint, save_elsewhere,
+  add_handfuls, let_days_pass, melons, new_house, open_home, pass_ticks, repaint, save_elsewhere,
   serve_handfuls,
 }
 import ./menu
@@ -89,8 +89,7 @@ test "the notice comes down when time goes on, the bin is replaced or another ta
 test "the notice comes down when a cure from the pail changes what would go" {
   set_time_limit(120s)
   var kept = new_house(menu.picnic)
-  for _ in 0..4 { kept.pick(:melon) }
-  kept.serve_caddy(0)
+  serve_handfuls(edit kept, melons(4), middle: 0)
   tab = open_at_stop(kept)
   tab.press_in(css("#life"), "up")
   expect tab.has_text(css(".toast"), "throw out 1 peelings and 1 paper.")

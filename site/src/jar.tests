@@ -1,6 +1,5 @@
 import test_tabs { BrowserTab, css }
-import ./bin { ticks_per_day }
-import ./helpers { harvest_early, open_bin, open_home, repaint, save_elsewhere }
+import ./helpers { harvest_early, open_bin, open_home, pass_days, repaint, save_elsewhere }
 import ./home { Home }
 import ./menu
 
@@ -13,7 +12,7 @@ fn fill_three_jars() -> BrowserTab {
   for turn in 0..7 {
     if played.can_harvest() { _ = played.harvest() }
     played.serve(menu.dinners[turn], 2)
-    for _ in 0..3 * ticks_per_day { played.tick() }
+    pass_days(edit played, 3)
   }
 
   tab = open_home(Home(played))

@@ -1,6 +1,6 @@
 import test_tabs { BrowserTab, css }
 import ./grid { Spot }
-import ./helpers { color_in_picture, let_days_pass, open_bin, repaint, serve }
+import ./helpers { color_in_picture, let_days_pass, open_bin, pass_days, repaint, serve }
 import ./menu
 import ./picture/crawler as crawlers { place_of }
 import ./picture/strata { Point }
@@ -27,7 +27,7 @@ test "every cocoon is drawn in its pocket, and the worms are where the rules hav
 test "a pocket that turns sour is marked, and shows through the acid lens, but not the heat lens" {
   var bin = menu.opening()
   bin.serve(menu.lemon_tart, 2)
-  for _ in 0..12 { bin.tick() }
+  pass_days(edit bin, 3)
   shown = Strata(bin.survey())
   (sour, sweet) =
     (shown.point(Spot { layer: 6, column: 2 }), shown.point(Spot { layer: 6, column: 7 }))

@@ -1,21 +1,13 @@
 import ./dinner { Dinner }
 import ./grid { Column }
-import ./helpers { free_play, pass_ticks, recipe_for, serve }
+import ./helpers { free_play, melons, pass_ticks, recipe_for, serve, with_bad_pocket }
 import ./home as homes { Home }
-import ./kinds { Kind }
 import ./menu { Recipe }
 
 type Step = wait | serve(Recipe, Column) | cure(Column) | harvest
 
-const melons = Dinner { name: "Melons", caddy: List.filled(16, Kind.melon) }
-
-// The top layer has several airless pockets.
-fn smothered() -> Home {
-  var kept = free_play()
-  kept.serve(melons, 1)
-  pass_ticks(edit kept, 8)
-  kept
-}
+// Its top layer has several airless pockets.
+const start = with_bad_pocket(free_play(), melons(16), 1)
 
 // Returns what the step was, if it could be taken and wasn't a wait.
 fn play(edit kept: Home, step: Step) -> Deed? {
@@ -38,7 +30,7 @@ fn play(edit kept: Home, step: Step) -> Deed? {
 
 test "a move is found in every bin that comes after it, and in none before" (steps: [Step]) {
   set_time_limit(120s)
-  var kept = smothered(), receipts = List<Receipt>()
+  var kept = copy start, receipts = List<Receipt>()
   for step in steps {
     before = copy kept.bin
     deed = play(edit kept, step)
@@ -63,7 +55,6 @@ test "a move isn't mistaken for another that's like it" {
     :cure(1),
     :harvest,
   ]
-  start = smothered()
   for ours in steps {
     var here = copy start
     _ = play(edit here, ours)
@@ -77,10 +68,10 @@ test "a move isn't mistaken for another that's like it" {
 }
 
 test "the same scraps under another name are another dinner" {
-  var here = smothered(), elsewhere = smothered()
+  var here = copy start, elsewhere = copy start
   here.serve(Dinner { ..menu.roast, name: "Birthday supper" }, 2)
   elsewhere.serve(menu.roast, 2)
-  expect between(smothered().bin, here.bin)?.is_in(elsewhere.bin) == false
+  expect between(start.bin, here.bin)?.is_in(elsewhere.bin) == false
 }
 
 test "receipts are counted by their kind" {

@@ -1,7 +1,8 @@
 import test_tabs { BrowserTab, css }
 import ./bin { Bin }
 import ./helpers {
-  coax_everyone_up, harvest_early, let_days_pass, new_house, open_bin, open_home, repaint,
+  coax_everyone_up, harvest_early, let_days_pass, new_house, open_bin, open_home, pass_days,
+  repaint,
 }
 import ./home { Home }
 import ./menu
@@ -102,7 +103,7 @@ test "a yes to one tray doesn't harvest the next, if another tab takes the first
   var saved = menu.opening()
   for _ in 0..3 {
     saved.serve(menu.roast, 2)
-    for _ in 0..4 { saved.tick() }
+    pass_days(edit saved, 1)
   }
 
   first = open_home(Home(saved))

@@ -2,7 +2,7 @@ import json
 import test_tabs { BrowserTab, css, role }
 import ./bin { Bin }
 import ./harvest { Harvest, Share }
-import ./helpers { harvest_early, open_bin, open_home, save_text_elsewhere }
+import ./helpers { harvest_early, open_bin, open_home, pass_days, save_text_elsewhere }
 import ./home { Home }
 import ./menu
 
@@ -34,7 +34,7 @@ fn nearly_won() -> Bin {
     }
 
     if day % 4 == 0 { played.serve(menu.dinners[day / 4 % 4], 2 + day / 4 % 2 * 3) }
-    for _ in 0..4 { played.tick() }
+    pass_days(edit played, 1)
   }
 
   played

@@ -1,4 +1,5 @@
 import ../dinner
+import ../helpers { pass_days }
 import ../menu
 
 test "a point in a pocket is found to be in that pocket" {
@@ -21,7 +22,7 @@ test "the largest heaps stay inside their trays" {
   var bin = menu.opening()
   while bin.refusal(menu.roast.caddy.size) is none {
     bin.serve(dinner.Dinner { name: "Feast", caddy: List.filled(16, :peelings) }, 0)
-    for _ in 0..4 { bin.tick() }
+    pass_days(edit bin, 1)
     strata = Strata(bin.survey())
     expect strata.surface().ys.all(y => y > strata.trays[strata.trays.size - 1].top)
   }
@@ -33,7 +34,7 @@ test "once a tray is full, the next dinner lands on the floor of the one above" 
     strata = Strata(bin.survey())
     expect strata.trays.size == 2 and strata.landing() == strata.surface()
     bin.serve(menu.roast, 3)
-    for _ in 0..4 { bin.tick() }
+    pass_days(edit bin, 1)
   }
 
   full = Strata(bin.survey())
