@@ -16,7 +16,7 @@ import ./saving
 
 live saved = saving.shared_game(on.outside_change: follow_other_tab())
 
-pub live home = @saved.home else homes.start(none)
+pub live home = @saved.home()
 pub live house = @home.house
 pub live win = @house?.win
 pub live bin = @home.bin

@@ -9,8 +9,10 @@ pub type Outcome = saved | failed | failed_again | caught_up
 pub helper shared_game(on.outside_change) {
   live slot = storage.slot<Home?>("worm-bin", none, on.outside_change: on.outside_change())
 
-  pub live home = @slot.value
   pub live is_lost = @slot.is_unreadable and @slot.value is none
+
+  // A newcomer gets free play.
+  pub fn home() -> Home { @slot.value else homes.start(none) }
 
   // Saves the game that a move has led to. A tab that was frozen may have missed another's moves,
   // and then it catches up instead.
